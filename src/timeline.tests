@@ -1,9 +1,4 @@
-// There are only a few hours, so that generated spans often meet and overlap.
-type Hour = Int where 0 <= it <= 9
-
-fn hours(first: Int, end: Int) -> Span {
-  Span { start: Moment.epoch() + 1h * first, end: Moment.epoch() + 1h * end }
-}
+import ./hours { Hour, hours, timeline_of }
 
 test "spans that meet at an edge don't overlap" {
   expect not hours(1, 2).overlaps(hours(2, 3))
@@ -21,7 +16,7 @@ test "a timeline agrees with a search of each hour" (
   first: Hour,
   end: Hour,
 ) {
-  timeline = Timeline.of(pairs.map(pair => hours(pair.0, pair.1)))
+  timeline = timeline_of(pairs)
   var covered = List<Bool>()
   for hour in first..end { covered.push(pairs.any(pair => pair.0 <= hour < pair.1)) }
 
