@@ -1,0 +1,150 @@
+// Works out when an event keeps its guest busy.
+import json { Json }
+import time
+import zone { LocalTime, Zone }
+import ./clocks
+import ./recurrence
+import ./rule { Rule }
+import ./timeline { Span }
+
+const max_travel_minutes = 7 * 24 * 60
+
+// How far outside a range a local time can be and still matter. It's the longest journey, and a
+// few days for the offsets from UTC.
+pub const reach: Duration = 1m * max_travel_minutes + 72h
+
+type Minutes = Int where 0 <= it <= max_travel_minutes
+data Travel { before_minutes: Minutes = 0, after_minutes: Minutes = 0 }
+
+// `original` is the start that the series gives the occurrence.
+data Canceled { original: LocalTime }
+
+data Moved { original: LocalTime, start: LocalTime, end: LocalTime, travel: Travel? = none }
+  where is_in_order(start, end), "must not end before it starts"
+
+type Exception = canceled(Canceled) | moved(Moved)
+Exception is Json { tag = :member("type") }
+
+// All of an event's times are on the clock of its `zone`, or else on the guest's own.
+pub data Event {
+  start: LocalTime,
+  end: LocalTime,
+  zone: Text? = none,
+  busy: Bool = true,
+  repeat: Text? = none,
+  travel: Travel = Travel {},
+  exceptions: List<Exception> = [],
+} where is_in_order(start, end), "must not end before it starts"
+
+pub Event is Json
+
+fn is_in_order(start: LocalTime, end: LocalTime) -> Bool {
+  (start.date, start.time) <= (end.date, end.time)
+}
+
+data Occurrence { start: LocalTime, end: LocalTime }
+
+pub type EndsTooLate {}
+
+// Returns all the time that the event blocks in `range`, and may return some outside it.
+pub fn Event.commitments(self, clock: Zone, range: Span) -> List<Span> {
+  // **Moved in from anywhere.** A moved occurrence blocks its new time, whatever the range is.
+  claim if succeeds {
+    every exception in @exceptions {
+      if exception is :moved(moved) { result.has(moved_span(self, moved, clock)) }
+    }
+  }
+
+  text = @repeat else return @blocked_by([Occurrence { start: @start, end: @end }], clock)
+  @blocked_by(@series_near(rule.parse(text), clock, range), clock)
+}
+
+// Returns the occurrences that the rule gives within reach of `range`, before any exceptions.
+fn Event.series_near(self, repeat: Rule, clock: Zone, range: Span) -> List<Occurrence> {
+  length = clocks.distance(@start, @end)
+  first = time.date(range.start - reach - length)
+  last = time.date(range.end + reach)
+
+  var series = List<Occurrence>()
+  for date in recurrence.dates(repeat, @start.date, first, last) {
+    start = LocalTime { date, time: @start.time }
+    if start != @start and has_ended(repeat, start, clock) { continue }
+    series.push(Occurrence { start, end: start.plus(length) else fail EndsTooLate {} })
+  }
+
+  series
+}
+
+fn has_ended(repeat: Rule, start: LocalTime, clock: Zone) -> Bool {
+  match repeat.ending {
+    :until_local(last) => not is_in_order(start, last)
+    :until_instant(last) => clocks.earliest(clock, start) > last
+    :endless | :count(_) => false
+  }
+}
+
+// Applies the event's exceptions to `series`, and adds the travel.
+fn Event.blocked_by(self, series: [Occurrence], clock: Zone) -> List<Span> {
+  // An occurrence blocks its usual time unless it was moved or canceled.
+  claim every usual in series {
+    if not is_changed(self, usual.start) { result.has(usual_span(self, usual, clock)) }
+  }
+
+  // **A move blocks the new time.**
+  claim every exception in @exceptions {
+    if exception is :moved(moved) { result.has(moved_span(self, moved, clock)) }
+  }
+
+  // **It frees the old one,** as nothing else is blocked.
+  claim every span in result {
+    (any usual in series {
+      not is_changed(self, usual.start) and span == usual_span(self, usual, clock)
+    })
+      or any exception in @exceptions {
+        exception is :moved(moved) and span == moved_span(self, moved, clock)
+      }
+  }
+
+  changed = Set.of(@exceptions.map(exception => exception.original()))
+  kept = series
+    .filter(usual => not changed.has(usual.start))
+    .map(usual => with_travel(clocks.widest_span(clock, usual.start, usual.end), @travel))
+  arrivals = @exceptions.filter_map(exception => match exception {
+    :moved(moved) =>
+      with_travel(clocks.widest_span(clock, moved.start, moved.end), moved.travel else @travel)
+    :canceled(_) => none
+  })
+
+  kept + arrivals
+}
+
+fn Exception.original(self) -> LocalTime {
+  match self {
+    :canceled(canceled) => canceled.original
+    :moved(moved) => moved.original
+  }
+}
+
+fn with_travel(span: Span, travel: Travel) -> Span {
+  // Travel only ever adds to an event.
+  claim result.start <= span.start and span.end <= result.end
+  claim result.start == span.start - 1m * travel.before_minutes
+  claim result.end == span.end + 1m * travel.after_minutes
+
+  Span { start: span.start - 1m * travel.before_minutes, end: span.end + 1m * travel.after_minutes }
+}
+
+spec fn is_changed(event: Event, start: LocalTime) -> Bool {
+  any exception in event.exceptions {
+    (exception is :canceled(canceled) and canceled.original == start)
+      or (exception is :moved(moved) and moved.original == start)
+  }
+}
+
+spec fn usual_span(event: Event, usual: Occurrence, clock: Zone) -> Span {
+  with_travel(clocks.widest_span(clock, usual.start, usual.end), event.travel)
+}
+
+spec fn moved_span(event: Event, moved: Moved, clock: Zone) -> Span {
+  with_travel(clocks.widest_span(clock, moved.start, moved.end), moved.travel else event.travel)
+}
