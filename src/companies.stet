@@ -1,0 +1,56 @@
+// The two companies, and which one to ask about a guest.
+import error
+import settings
+import web
+import ./address { Address }
+import ./calendar_server { Server }
+import ./schedule { Schedule }
+import ./timeline { Span }
+
+type Company { domains: List<Text>, server: Server }
+pub type Companies { home: Company, partner: Company }
+
+// Each token goes only to its own server, and no other code can read it.
+pub fn configured() -> Companies {
+  home = Company {
+    domains: domains_in(settings.list("HOME_DOMAINS"))
+      else fail error.other("HOME_DOMAINS isn't set"),
+    server: Server.new(web.from_env(url: "HOME_URL", bearer: "HOME_TOKEN")),
+  }
+
+  partner = Company {
+    domains: domains_in(settings.list("PARTNER_DOMAINS"))
+      else fail error.other("PARTNER_DOMAINS isn't set"),
+    server: Server.new(web.from_env(url: "PARTNER_URL", bearer: "PARTNER_TOKEN")),
+  }
+
+  if home.domains.any(domain => partner.domains.has(domain)) {
+    fail error.other("a domain is in both HOME_DOMAINS and PARTNER_DOMAINS")
+  }
+
+  Companies { home, partner }
+}
+
+fn domains_in(setting: List<Text>?) -> List<Text>? {
+  domains = try setting
+  if domains.is_empty() { none } else { domains.map(domain => domain.lower_ascii()) }
+}
+
+fn Companies.employer_of(self, guest: Address) -> read Company? {
+  if @home.domains.has(guest.domain) { return @home }
+  if @partner.domains.has(guest.domain) { return @partner }
+  none
+}
+
+// This never fails. The schedule itself says what couldn't be read.
+pub fn Companies.schedule(self, guest: Address, range: Span) -> Schedule {
+  claim if result.is_complete() { Server.calendar returned _ }
+
+  company = @employer_of(guest)
+    else return Schedule.unreadable("neither server has the domain {guest.domain}")
+  found = company.server.calendar(guest.text(), range) catch e {
+    return Schedule.unreadable(e.reason)
+  }
+
+  found.schedule(range)
+}
