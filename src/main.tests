@@ -1,7 +1,8 @@
 // These tests run the real main against two fake servers, on a simulated network and clock. Each
 // begins on Monday, 2027-03-01, just after 09:00 UTC.
 import server/scenarios {
-  CommandResult, FakeResponse, PeerRequest, Peers, peer_address, run_command,
+  Behavior, CommandResult, FakeResponse, PeerRequest, PeerResponse, Peers, peer_address,
+  run_command, set_peer, set_peer_behavior,
 }
 
 with scenarios
@@ -43,6 +44,10 @@ Servers is Peers {
         body: "\{\"from\": \"2027-01-01T00:00:00Z\", \"to\": \"2027-03-28T00:00:00Z\", {zones}}",
       }
       "hours" => FakeResponse { body: office_hours }
+      _ if address.starts_with("endless@") => FakeResponse {
+        body: "\{\"version\": \"1\", \"events\": [], \"next_page\": \"{request.at}\"}",
+        delay_ms: 5000,
+      }
       else => page_of(events_of(address), request.query.get("page")?.to_int() else 0)
     }
   }
@@ -166,5 +171,110 @@ test "each domain has to belong to just one company" {
   with_servers(each("", "birch.example,acme.example"), () => {
     run = run_command("{ann_and_bo} {two_days}")
     expect run.exit_code == 2 and run.stderr.contains("PARTNER_DOMAINS")
+  })
+}
+
+// ## When servers fail
+
+test "a server that can't be read makes its guests unknown, and says so" {
+  trouble = each(
+    PeerResponse.down,
+    :stall,
+    :drop,
+    :status(401),
+    :status(404),
+    :status(500),
+    :status(204),
+    :status(302),
+  )
+  with_servers(() => {
+    set_peer("birch", trouble)
+    run = run_command("{ann_and_bo} {two_days} -n 1")
+    expect run.exit_code == 3 and run.stderr == ""
+    expect run.stdout.starts_with("""
+      1. Mon 2027-03-08 09:00 to 10:00 +00:00 (unconfirmed)
+         can attend: ann@acme.example
+         unknown, calendar unreadable: bo@birch.example
+
+      Calendars that couldn't be read:
+         bo@birch.example (required): clock offsets:
+      """)
+  })
+}
+
+test "no time is offered if nobody's calendar can be read" {
+  with_servers(() => {
+    set_peer("acme", :down)
+    run = run_command("-r ann@acme.example -o cy@cedar.example {two_days}")
+    expect run.exit_code == 3 and run.stdout.starts_with("No time was found.\n")
+    expect run.stdout.contains(
+      "cy@cedar.example (optional): neither server has the domain cedar.example"
+    )
+  })
+}
+
+test "a required guest's known commitments still count if their working hours can't be read" {
+  with_servers(() => {
+    set_peer_behavior("acme", Behavior {
+      path: "/calendars/ann%40acme.example/hours",
+      response: :status(500),
+    })
+
+    run = run_command("{ann_and_bo} {two_days} -n 1")
+    expect run.exit_code == 3
+    expect run.stdout.starts_with("1. Mon 2027-03-08 16:00 to 17:00 +00:00 (unconfirmed)\n")
+  })
+}
+
+test "a list of pages that never ends is given up on" {
+  with_servers(() => {
+    run = run_command("-r ann@acme.example -r endless@birch.example {two_days}")
+    expect run.exit_code == 3 and run.stdout.contains("endless@birch.example (required): events: ")
+  })
+}
+
+// The hours in `two_days` at which each guest is really free, worked out by hand.
+table free_hours(address: Str) -> List<Text> {
+  "ann@acme.example" => ["Mon 09", "Mon 10", "Mon 11", "Mon 12", "Mon 13", "Mon 16", "Tue 09", "Tue 10", "Tue 11", "Tue 12", "Tue 13", "Tue 14", "Tue 15", "Tue 16"]
+  else               => ["Mon 14", "Mon 15", "Mon 16", "Mon 17", "Mon 18", "Mon 19", "Mon 20", "Mon 21", "Tue 14", "Tue 18", "Tue 19", "Tue 20", "Tue 21"]
+}
+
+fn expect_no_false_promise(run: CommandResult) {
+  var hour = ""
+  for line in run.stdout.lines() {
+    if line.words().list() is [_, day, _, start, "to", ..] and line[0].is_digit() {
+      hour = "{day} {start[..2]}"
+    }
+
+    if line.strip_prefix("   can attend: ") is some(names) {
+      for name in names.split_text(", ") { expect free_hours(name).has(hour) }
+    }
+  }
+
+  // A simulation can also kill the program, or make standard output fail.
+  if run.exit_code == 137 { return }
+  if run.stderr.contains("the output is incomplete") {
+    expect run.exit_code == 4
+  } else if run.stdout.contains("couldn't be read") {
+    expect run.exit_code == 3
+  } else {
+    expect run.exit_code == 0
+      and run.stdout.count("can attend: ann@acme.example, bo@birch.example") == 2
+  }
+}
+
+test "whatever fails, nobody is said to be free when they aren't" {
+  with_servers(() => {
+    expect_no_false_promise(simulate(() => run_command("{ann_and_bo} {two_days} --step 1h -n 48")))
+  })
+}
+
+test "flaky servers never make anyone free" {
+  with_servers(() => {
+    set_peer("acme", :flaky(40))
+    set_peer("birch", :flaky(40))
+    expect_no_false_promise(
+      simulate(only: [], () => run_command("{ann_and_bo} {two_days} --step 1h -n 48"))
+    )
   })
 }
