@@ -21,8 +21,8 @@ const max_calendars_at_once = 16
 
 // Lists the best times for a meeting between people of two companies.
 data Options {
-  required: List<Address>,  // a guest who has to attend; repeat it for each
-  optional: List<Address>,  // a guest who's welcome; repeat it for each
+  required: List<Address>,  // a guest who has to attend
+  optional: List<Address>,  // a guest who's welcome
   duration: Minutes,        // the meeting's length, such as 45m or 1h30m
   from: Day,                // the first day to search
   to: Day,                  // the last day to search
@@ -47,7 +47,7 @@ Options is cli.Cli {
 type Minutes = Duration
   where it >= 1m and it.round_down(1m) == it, "has to be one or more whole minutes"
 
-type Count = Size where it >= 1
+type Count = Int where it >= 1
 
 // Calendars are read a little beyond the range, and dates end with the year 9999.
 type Day = Date where it.year < 9999, "has to be before the year 9999"

@@ -41,7 +41,9 @@ spec fn is_no_worse(guests: [Guest], a: Span, b: Span) -> Bool {
 
 // Returns up to `count` of the candidates, best first. A time is better if more guests can attend,
 // and then if it's earlier.
-pub fn best_times(guests: [Guest], candidates: [Span], count: Size) -> List<Span> {
+pub fn best_times(guests: [Guest], candidates: [Span], count: Int) -> List<Span> {
+  require count >= 0
+
   // **No clash.** No time overlaps a required guest's known commitment.
   claim every meeting in result {
     every guest in guests {
