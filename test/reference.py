@@ -1,0 +1,200 @@
+#!/usr/bin/env python3
+# Compares the built program's whole output with a slow model's, on random calendars. The model gets
+# its occurrences from dateutil and its clocks from zoneinfo, so it shares no code with the program.
+#
+# Pass a number of cases to try more than the usual.
+import os
+import random
+import sys
+from datetime import datetime, timedelta, timezone
+from zoneinfo import ZoneInfo
+
+from servers import calendars, meet
+
+try:
+    from dateutil.rrule import rrulestr
+except ImportError:
+    with open(os.environ["SKIP_FILE"], "w") as file:
+        file.write("Python's dateutil isn't installed")
+    sys.exit(0)
+
+ZONES = ["Europe/Paris", "America/New_York", "Asia/Kathmandu", "Australia/Lord_Howe", "Pacific/Kiritimati", "Pacific/Pago_Pago"]
+DAYS = ["mon", "tue", "wed", "thu", "fri", "sat", "sun"]
+CODES = [day[:2].upper() for day in DAYS]
+HEADINGS = ["can attend", "busy", "outside working hours", "unknown, calendar unreadable"]
+
+
+def minutes(count):
+    return timedelta(minutes=count)
+
+
+def some(choices, most=3):
+    return ",".join(str(choice) for choice in random.sample(choices, random.randint(1, most)))
+
+
+def random_rule(first_day):
+    frequency = random.choice(["DAILY", "WEEKLY", "MONTHLY", "YEARLY"])
+    month_days = f"BYMONTHDAY={some([1, 2, 13, 28, 29, 30, 31, -1, -2, -31])},15"
+    weekdays = f"BYDAY={some(CODES, 5)}"
+    numbered = "BYDAY=" + some([f"{nth}{code}" for nth in [1, 2, 5, -1, -2] for code in CODES]) + ",3WE"
+    by_position = f"{weekdays};BYSETPOS={some([1, 2, 4, -1, -3])}"
+    days = {
+        "DAILY": ["", weekdays, month_days],
+        "WEEKLY": ["", weekdays],
+        "MONTHLY": ["", weekdays, month_days, numbered, by_position, f"{weekdays};{month_days}"],
+        "YEARLY": ["", weekdays, month_days, numbered, by_position, f"BYDAY={random.randint(1, 52)}MO,-{random.randint(1, 52)}FR"],
+    }[frequency]
+    until = first_day + timedelta(hours=random.randint(-200, 900))
+    parts = [
+        f"FREQ={frequency};INTERVAL={random.choice([1, 1, 1, 2, 3])};WKST={random.choice(CODES)}",
+        random.choice(days),
+        random.choice(["", "", f"COUNT={random.randint(1, 60)}", f"UNTIL={until:%Y%m%dT%H%M%SZ}"]),
+    ]
+    # dateutil searches to the year 9999 for a rule that picks nothing, so avoid those.
+    if random.random() < 0.3 and "FR" not in parts[1] and "INTERVAL=1" in parts[0]:
+        parts.append(f"BYMONTH={first_day.month},{random.randint(1, 12)}")
+    return ";".join(part for part in parts if part)
+
+
+def local_starts(event, zone, last):
+    start = datetime.fromisoformat(event["start"])
+    starts = {start}
+    if "repeat" in event:
+        for occurrence in rrulestr(event["repeat"], dtstart=start.replace(tzinfo=zone)):
+            if occurrence.replace(tzinfo=None) > last:
+                break
+            starts.add(occurrence.replace(tzinfo=None))
+    return sorted(starts)
+
+
+def random_times(day):
+    start = day + minutes(30 * random.randrange(48))
+    return {"start": start.isoformat(), "end": (start + minutes(random.choice([30, 45, 120, 600, 3000]))).isoformat()}
+
+
+def random_travel():
+    return {"before_minutes": random.choice([0, 10, 90]), "after_minutes": random.choice([0, 10, 1500])}
+
+
+def random_event(home, first_day):
+    event = random_times(first_day + timedelta(days=random.choice([-800, -360, -60, -10, 0]) + random.randrange(30)))
+    event |= random.choice([{}, {"zone": random.choice(ZONES)}])
+    event |= random.choice([{}, {"travel": random_travel()}])
+    if random.random() < 0.8:
+        event["repeat"] = random_rule(first_day)
+
+    starts = local_starts(event, ZoneInfo(event.get("zone", home)), first_day + timedelta(days=60))
+    event["exceptions"] = []
+    for original in set(random.choices(starts[:1] + starts[-20:], k=random.randrange(4))):
+        new_day = first_day + timedelta(days=random.randint(-10, 40))
+        moved = {"type": "moved"} | random_times(new_day) | random.choice([{}, {"travel": random_travel()}])
+        event["exceptions"].append({"original": original.isoformat()} | random.choice([moved, {"type": "canceled"}]))
+    return event
+
+
+def random_calendar(first_day):
+    zone = random.choice(ZONES)
+    always = [{"days": DAYS, "start": "00:00", "end": "24:00"}]
+    hours = random.sample(range(24), 2)
+    shift = {"days": random.sample(DAYS, 5), "start": f"{hours[0]:02}:00", "end": f"{hours[1]:02}:30"}
+    events = [random_event(zone, first_day) for _ in range(random.randint(1, 4))]
+    return {"zone": zone, "shifts": random.choice([always, always, [shift]]), "events": events}
+
+
+def readings(local, zone):
+    return [local.replace(tzinfo=zone, fold=fold).astimezone(timezone.utc) for fold in [0, 1]]
+
+
+def busy_spans(calendar, last):
+    for event in calendar["events"]:
+        zone = ZoneInfo(event.get("zone", calendar["zone"]))
+        length = datetime.fromisoformat(event["end"]) - datetime.fromisoformat(event["start"])
+        occurrences = {start: (start, start + length, event.get("travel", {})) for start in local_starts(event, zone, last)}
+        for change in event["exceptions"]:
+            original = datetime.fromisoformat(change["original"])
+            occurrences.pop(original, None)
+            if change["type"] == "moved":
+                times = [datetime.fromisoformat(change[edge]) for edge in ["start", "end"]]
+                occurrences[original] = (*times, change.get("travel", event.get("travel", {})))
+
+        for start, end, travel in occurrences.values():
+            starts, ends = readings(start, zone), readings(end, zone)
+            if starts[0] > starts[1]:  # The clocks skip the start.
+                ends.append(starts[0] + (end - start))
+            yield min(starts) - minutes(travel.get("before_minutes", 0)), max(ends) + minutes(travel.get("after_minutes", 0))
+
+
+def working_spans(calendar, first, last):
+    zone = ZoneInfo(calendar["zone"])
+    for day in (first + timedelta(days=count) for count in range((last - first).days)):
+        for shift in calendar["shifts"]:
+            if DAYS[day.weekday()] in shift["days"]:
+                start, end = (day + minutes(int(shift[edge][:2]) * 60 + int(shift[edge][3:])) for edge in ["start", "end"])
+                yield max(readings(start, zone)), min(readings(end if end > start else end + timedelta(days=1), zone))
+
+
+def expected_times(guests, required, first_day, days, duration, count):
+    """Returns each time's start and the guests under each heading. All spans fit a 5-minute grid."""
+    start = first_day.replace(tzinfo=timezone.utc)
+    size = days * 288
+
+    def cells(spans):
+        edges = [[(edge - start) // minutes(5) for edge in span] for span in spans]
+        return {cell for low, high in edges for cell in range(max(low, 0), min(high, size))}
+
+    before, after = first_day - timedelta(days=5), first_day + timedelta(days=days + 5)
+    busy = {guest: cells(busy_spans(calendars[guest], after)) for guest in calendars}
+    working = {guest: cells(working_spans(calendars[guest], before, after)) for guest in calendars}
+
+    def heading(guest, meeting):
+        if guest not in calendars:
+            return HEADINGS[3]
+        return HEADINGS[1] if meeting & busy[guest] else HEADINGS[0] if meeting <= working[guest] else HEADINGS[2]
+
+    options = []
+    for cell in range(0, size - duration // 5 + 1, 3):
+        meeting = set(range(cell, cell + duration // 5))
+        lists = {name: [guest for guest in guests if heading(guest, meeting) == name] for name in HEADINGS}
+        if lists["can attend"] and not set(required) & set(lists["busy"] + lists["outside working hours"]):
+            options.append((-len(lists["can attend"]), cell, meeting, lists))
+
+    chosen, taken = [], set()
+    for _, cell, meeting, lists in sorted(options):
+        if len(chosen) < count and not meeting & taken:
+            taken |= meeting
+            chosen.append((start + minutes(5 * cell), lists))
+    return chosen
+
+
+def check(seed):
+    random.seed(seed)
+    first_day = datetime(random.choice([2039, 2040]), random.choice([2, 3, 3, 10, 10, 12]), random.randint(1, 28))
+    days, duration, count = random.randint(1, 31), random.choice([15, 50, 120]), random.choice([3, 9999, 9999])
+    guests = random.sample(["ann@acme.example", "al@acme.example", "bo@birch.example", "gone@birch.example"], 3)
+    required = guests[:random.randint(1, 2)]
+    calendars.clear()
+    calendars.update({guest: random_calendar(first_day) for guest in guests if not guest.startswith("gone")})
+
+    is_unconfirmed = "gone@birch.example" in required
+    times = expected_times(guests, required, first_day, days, duration, count)
+    lines = [] if times else ["No time was found."]
+    for number, (start, lists) in enumerate(times, 1):
+        end = start + minutes(duration)
+        when = f"{end:%H:%M}" if end.day == start.day else f"{end:%a %F %H:%M}"
+        when = f"{start:%a %F %H:%M}{'' if end.day == start.day else ' +00:00'} to {when} +00:00"
+        lines.append(f"{number}. {when}{' (unconfirmed)' if is_unconfirmed else ''}")
+        lines += [f"   {name}: {', '.join(names)}" for name, names in lists.items() if names]
+    if "gone@birch.example" in guests:
+        role = "required" if is_unconfirmed else "optional"
+        lines += ["", "Calendars that couldn't be read:", f"   gone@birch.example ({role}): clock offsets: the peer refused it: 404"]
+
+    names = " ".join(f"{'-r' if guest in required else '-o'} {guest}" for guest in guests)
+    last_day = first_day + timedelta(days=days - 1)
+    run = meet(f"{names} -d {duration}m -n {count} --from {first_day:%F} --to {last_day:%F} --zone UTC")
+    for got, wanted in zip(run.stdout.splitlines() + [None], lines + [None]):
+        assert got == wanted, f"seed {seed}: got {got!r}, expected {wanted!r} {run.stderr}\n{calendars}"
+    assert run.returncode == (3 if is_unconfirmed else 0 if times else 1), f"seed {seed}: {run}"
+
+
+for seed in range(int(sys.argv[1]) if sys.argv[1:] else 200):
+    check(seed)
