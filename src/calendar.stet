@@ -18,7 +18,8 @@ pub data Calendar {
   problems: List<Text> = [],
 }
 
-type Reading = blocks(List<Span>) | unreadable(Text)
+// The time that an event is known to block, and why it may block more.
+type Reading { spans: List<Span> = [], problem: Text? = none }
 
 pub fn Calendar.schedule(self, range: Span) -> Schedule {
   // **Nothing is dropped silently.** The schedule is complete only if every part arrived, and
@@ -26,54 +27,51 @@ pub fn Calendar.schedule(self, range: Span) -> Schedule {
   claim result.is_complete()
     == (@problems.is_empty()
       and @shifts is not none
-      and every sent in @events { read_event(sent, @clocks, range) is :blocks(_) })
+      and every sent in @events { read_event(sent, @clocks, range).problem is none })
 
-  // The guest is busy exactly when an event that could be read says so.
+  // The guest is busy exactly when one of their events is known to block the time.
   claim every moment: Moment {
     result.busy.has(moment)
-      == any sent in @events { blocks(read_event(sent, @clocks, range), moment) }
+      == any sent in @events { is_in_any(read_event(sent, @clocks, range).spans, moment) }
   }
 
   var busy = List<Span>(), problems = @problems
   for at, sent in @events {
     invariant problems.is_empty()
       == (@problems.is_empty()
-        and every done in @events[..at] { read_event(done, @clocks, range) is :blocks(_) })
+        and every done in @events[..at] { read_event(done, @clocks, range).problem is none })
     invariant every moment: Moment {
       is_in_any(busy, moment)
-        == any done in @events[..at] { blocks(read_event(done, @clocks, range), moment) }
+        == any done in @events[..at] { is_in_any(read_event(done, @clocks, range).spans, moment) }
     }
 
-    match read_event(sent, @clocks, range) {
-      :blocks(spans) => busy.extend(spans)
-      :unreadable(reason) => problems.push("event {at + 1}: {reason}")
-    }
+    reading = read_event(sent, @clocks, range)
+    busy.extend(reading.spans)
+    if reading.problem is some(reason) { problems.push("event {at + 1}: {reason}") }
   }
 
   working = @shifts.map(weekly => shifts.working_time(weekly, @clocks.home, range))
   Schedule { busy: Timeline.of(busy), working, problems }
 }
 
-spec fn blocks(reading: Reading, moment: Moment) -> Bool {
-  reading is :blocks(spans) and is_in_any(spans, moment)
-}
-
 fn read_event(sent: RawJson, known: Clocks, range: Span) -> Reading {
-  event = sent.decode<Event>() catch e { return :unreadable("{e}") }
-  if not event.busy { return :blocks([]) }
+  event = sent.decode<Event>() catch e { return Reading { problem: "{e}" } }
+  if not event.busy { return Reading {} }
 
   clock = if event.zone is some(name) {
-    known.named(name) else return :unreadable("the server gave no offsets for {name}")
+    known.named(name) else return Reading { problem: "the server gave no offsets for {name}" }
   } else {
     known.home
   }
 
   spans = event.commitments(clock, range) catch e {
-    return match e {
-      BadRule(bad) => :unreadable("can't follow {bad.part} in its repeat rule")
-      EndsTooLate(_) => :unreadable("an occurrence ends after the year 9999")
+    problem = match e {
+      BadRule(bad) => "can't follow {bad.part} in its repeat rule"
+      EndsTooLate(_) => "an occurrence ends after the year 9999"
     }
+
+    return Reading { spans: event.stated_commitments(clock), problem }
   }
 
-  :blocks(spans)
+  Reading { spans }
 }

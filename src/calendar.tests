@@ -36,3 +36,12 @@ test "one unreadable event makes free time unknown, and the other events still b
   expect schedule.status(utc_span("03-01T10:00", "03-01T11:00")) == :busy
   expect schedule.status(utc_span("03-01T12:00", "03-01T13:00")) == :unknown
 }
+
+test "an event whose rule can't be followed still blocks its first time and any that it moved to" {
+  move = `{"type": "moved", "original": "2027-06-01T10:00", "start": "2027-03-01T14:00", "end": "2027-03-01T15:00"}`
+  schedule =
+    schedule_of([at_ten + `, "repeat": "FREQ=DAILY;BYHOUR=10", "exceptions": [` + move + "]"])
+  expect schedule.busy.spans
+    == [utc_span("03-01T10:00", "03-01T11:00"), utc_span("03-01T14:00", "03-01T15:00")]
+  expect not schedule.is_complete()
+}

@@ -55,8 +55,14 @@ pub fn Event.commitments(self, clock: Zone, range: Span) -> List<Span> {
     }
   }
 
-  text = @repeat else return @blocked_by([Occurrence { start: @start, end: @end }], clock)
+  text = @repeat else return @stated_commitments(clock)
   @blocked_by(@series_near(rule.parse(text), clock, range), clock)
+}
+
+// Returns the time that's blocked by the first occurrence and the moved ones, which are known
+// without following a rule.
+pub fn Event.stated_commitments(self, clock: Zone) -> List<Span> {
+  @blocked_by([Occurrence { start: @start, end: @end }], clock)
 }
 
 // Returns the occurrences that the rule gives within reach of `range`, before any exceptions.
