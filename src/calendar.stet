@@ -45,8 +45,9 @@ pub fn Calendar.schedule(self, range: Span) -> Schedule {
         == any done in @events[..at] { is_in_any(read_event(done, @clocks, range).spans, moment) }
     }
 
+    // A very long event that repeats overlaps itself many times, so its spans are joined at once.
     reading = read_event(sent, @clocks, range)
-    busy.extend(reading.spans)
+    busy.extend(Timeline.of(reading.spans).spans)
     if reading.problem is some(reason) { problems.push("event {at + 1}: {reason}") }
   }
 
