@@ -1,7 +1,7 @@
 # Notes
 
 ## Open questions
-- **What do the servers speak?** The spec names no protocol, so the program uses a small JSON API of its own, with iCalendar's repeat rules. A CalDAV or Exchange server would need an adapter.
+- **What do the servers speak?** The spec names no protocol, so the program uses a small JSON API of its own (API.md), with iCalendar's repeat rules. A CalDAV or Exchange server would need an adapter.
 - **Should times be listed when a required guest's calendar can't be read?** They are, since the spec asks each time to say whose calendar couldn't be read. Such a time is marked as unconfirmed.
 - **What are "best" and "distinct"?** The best time is the one that the most guests can attend, and then the earliest. Times are distinct if they don't overlap.
 - **Whose travel is it?** Each event says how long its guest travels before and after it. No travel is added for the new meeting, since its place isn't known.
@@ -15,3 +15,17 @@
 5. I'm never told that someone can attend outside their working hours.
 6. The times that I'm offered don't overlap, and none was passed over for a worse one.
 7. One company's server never gets the other's token, or a question about the other's people.
+
+## Other rules
+- A time is offered only if at least one guest is known to be able to attend, so nothing is offered if no calendar can be fully read.
+- What was read of a partly readable calendar still counts. Its guest is busy or off work where that's known, and unknown elsewhere.
+- Any event that can't be read makes its calendar partly unreadable, even if it's years from the range. If only its rule is at fault, its first occurrence and its moved ones still block.
+- A guest whose domain belongs to neither company has an unreadable calendar.
+- A guest who's named as both required and optional is required. Case matters in an address, except in its domain.
+- A time that has already begun isn't offered, and a meeting has to end within the range.
+- A meeting may start at the moment when a commitment or its travel ends.
+- Where the clocks repeat or skip a local time, an event blocks both readings of it, and a shift takes the one that makes it shorter.
+- An event's first start is always an occurrence, even if its rule wouldn't pick it. It then doesn't add to `COUNT`.
+- A move blocks its new time even if the same occurrence is also canceled, or the series has no such occurrence.
+- Each try of a call gets 10 seconds and 16 MB, and all the pages of one guest's events get two minutes.
+- `--duration` and `--step` are whole minutes, `--step` is at most a day, and the range has to end before the year 9999.

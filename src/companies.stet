@@ -44,7 +44,9 @@ fn Companies.employer_of(self, guest: Address) -> read Company? {
 
 // This never fails. The schedule itself says what couldn't be read.
 pub fn Companies.schedule(self, guest: Address, range: Span) -> Schedule {
-  claim if result.is_complete() { Server.calendar returned _ }
+  claim if result.is_complete() {
+    any Server.calendar(_, _, _) returned sent { sent.problems.is_empty() }
+  }
 
   company = @employer_of(guest)
     else return Schedule.unreadable("neither server has the domain {guest.domain}")
