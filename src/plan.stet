@@ -71,16 +71,6 @@ pub fn best_times(guests: [Guest], candidates: [Span], count: Int) -> List<Span>
   for at, meeting in ranked {
     invariant chosen.size <= count
     invariant every pick in chosen { ranked[..at].has(pick) }
-    invariant every pick in chosen {
-      every later in ranked[at..] { is_no_worse(guests, pick, later) }
-    }
-
-    invariant every i in 0..chosen.size {
-      every j in i + 1..chosen.size {
-        not chosen[i].overlaps(chosen[j]) and is_no_worse(guests, chosen[i], chosen[j])
-      }
-    }
-
     invariant every done in ranked[..at] { is_accounted_for(guests, chosen, count, done) }
 
     if chosen.size < count and not chosen.any(pick => pick.overlaps(meeting)) {

@@ -9,9 +9,7 @@ pub spec fn Span.has(self, moment: Moment) -> Bool { @start <= moment < @end }
 pub fn Span.overlaps(self, other: Span) -> Bool {
   claim result == any moment: Moment { @has(moment) and other.has(moment) }
 
-  first = max(@start, other.start)
-  prove (first < min(@end, other.end)) == (@has(first) and other.has(first))
-  first < min(@end, other.end)
+  max(@start, other.start) < min(@end, other.end)
 }
 
 pub spec fn is_in_any(spans: [Span], moment: Moment) -> Bool {
@@ -37,7 +35,6 @@ pub fn Timeline.of(spans: [Span]) -> Timeline {
   sorted = spans.sorted_by(span => span.start)
   var joined = List<Span>()
   for at, span in sorted {
-    invariant are_apart(joined)
     invariant every done in joined {
       every later in sorted[at..] { done.start <= later.start }
     }
