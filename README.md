@@ -46,7 +46,7 @@ The range includes both dates. They and the answer are in `--zone`, or else in t
 - **Unreadable calendars.** A guest counts as able to attend only if reading their clock offsets, working hours and events all succeeded, and no event was reported as unreadable. Noticing that a reply, a list of pages or an event is bad is only tested.
 
 ## What's only tested
-- Reading and expanding repeat rules, turning local times into instants, laying out working hours, listing the starts to try, the command that connects the steps, and its printing. The built program's whole output is compared with a model that uses Python's dateutil and zoneinfo, on random calendars.
+- Reading and expanding repeat rules, turning local times into instants, laying out working hours, listing the starts to try, the command that connects the steps, and its printing. The built program's whole output is compared with a plain model in Python, on random calendars. Where dateutil is installed, it checks the model's repeat rules too.
 - Servers that are down, stall, refuse, send nonsense or fail partway, and which server is asked about whom.
 - Size: a year for 100 guests with 7,300 events each takes about two seconds.
 

@@ -1,26 +1,18 @@
 #!/usr/bin/env python3
 # Compares the built program's whole output with a slow model's, on random calendars. The model gets
-# its occurrences from dateutil and its clocks from zoneinfo, so it shares no code with the program.
+# its occurrences from repeats.py and its clocks from zoneinfo, so it shares no code with the program.
 #
 # Pass a number of cases to try more than the usual.
-import os
 import random
 import sys
 from datetime import datetime, timedelta, timezone
 from zoneinfo import ZoneInfo
 
+from repeats import CODES, repeats
 from servers import calendars, meet
-
-try:
-    from dateutil.rrule import rrulestr
-except ImportError:
-    with open(os.environ["SKIP_FILE"], "w") as file:
-        file.write("Python's dateutil isn't installed")
-    sys.exit(0)
 
 ZONES = ["Europe/Paris", "America/New_York", "Asia/Kathmandu", "Australia/Lord_Howe", "Pacific/Kiritimati", "Pacific/Pago_Pago"]
 DAYS = ["mon", "tue", "wed", "thu", "fri", "sat", "sun"]
-CODES = [day[:2].upper() for day in DAYS]
 HEADINGS = ["can attend", "busy", "outside working hours", "unknown, calendar unreadable"]
 
 
@@ -58,13 +50,7 @@ def random_rule(first_day):
 
 def local_starts(event, zone, last):
     start = datetime.fromisoformat(event["start"])
-    starts = {start}
-    if "repeat" in event:
-        for occurrence in rrulestr(event["repeat"], dtstart=start.replace(tzinfo=zone)):
-            if occurrence.replace(tzinfo=None) > last:
-                break
-            starts.add(occurrence.replace(tzinfo=None))
-    return sorted(starts)
+    return sorted({start, *(repeats(event["repeat"], start, zone, last) if "repeat" in event else [])})
 
 
 def random_times(day):
