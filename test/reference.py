@@ -6,12 +6,14 @@
 import random
 import sys
 from datetime import datetime, timedelta, timezone
+from itertools import pairwise
 from zoneinfo import ZoneInfo
 
 from repeats import CODES, repeats
 from servers import calendars, meet
 
 ZONES = ["Europe/Paris", "America/New_York", "Asia/Kathmandu", "Australia/Lord_Howe", "Pacific/Kiritimati", "Pacific/Pago_Pago"]
+ZONES += ["America/Havana", "Asia/Beirut"]  # Their clocks skip or repeat the hour at midnight.
 DAYS = ["mon", "tue", "wed", "thu", "fri", "sat", "sun"]
 HEADINGS = ["can attend", "busy", "outside working hours", "unknown, calendar unreadable"]
 
@@ -119,56 +121,74 @@ def working_spans(calendar, first, last):
                 yield max(readings(start, zone)), min(readings(end if end > start else end + timedelta(days=1), zone))
 
 
-def expected_times(guests, required, first_day, days, duration, count):
-    """Returns each time's start and the guests under each heading. All spans fit a 5-minute grid."""
-    start = first_day.replace(tzinfo=timezone.utc)
-    size = days * 288
+def midnight(day, zone):
+    return day.replace(tzinfo=zone).astimezone(timezone.utc)
+
+
+def expected_times(guests, required, first_day, days, zone, duration, step, count):
+    """Returns each time's start and the guests under each heading. A set of minutes is a bit for each."""
+    midnights = [midnight(first_day + timedelta(days=day), zone) for day in range(days + 1)]
+
+    def minute(moment):
+        return max((moment - midnights[0]) // minutes(1), 0)
 
     def cells(spans):
-        edges = [[(edge - start) // minutes(5) for edge in span] for span in spans]
-        return {cell for low, high in edges for cell in range(max(low, 0), min(high, size))}
+        found = 0
+        for start, end in spans:
+            if start < end:
+                found |= (1 << minute(end)) - (1 << minute(start))
+        return found
 
     before, after = first_day - timedelta(days=5), first_day + timedelta(days=days + 5)
     busy = {guest: cells(busy_spans(calendars[guest], after)) for guest in calendars}
-    working = {guest: cells(working_spans(calendars[guest], before, after)) for guest in calendars}
+    off = {guest: ~cells(working_spans(calendars[guest], before, after)) for guest in calendars}
 
     def heading(guest, meeting):
         if guest not in calendars:
             return HEADINGS[3]
-        return HEADINGS[1] if meeting & busy[guest] else HEADINGS[0] if meeting <= working[guest] else HEADINGS[2]
+        return HEADINGS[1] if meeting & busy[guest] else HEADINGS[2] if meeting & off[guest] else HEADINGS[0]
 
     options = []
-    for cell in range(0, size - duration // 5 + 1, 3):
-        meeting = set(range(cell, cell + duration // 5))
-        lists = {name: [guest for guest in guests if heading(guest, meeting) == name] for name in HEADINGS}
+    for cell in (cell for today, tomorrow in pairwise(midnights) for cell in range(minute(today), minute(tomorrow), step)):
+        if cell + duration > minute(midnights[-1]):
+            break
+        meeting = ((1 << duration) - 1) << cell
+        headings = {guest: heading(guest, meeting) for guest in guests}
+        lists = {name: [guest for guest in guests if headings[guest] == name] for name in HEADINGS}
         if lists["can attend"] and not set(required) & set(lists["busy"] + lists["outside working hours"]):
             options.append((-len(lists["can attend"]), cell, meeting, lists))
 
-    chosen, taken = [], set()
+    chosen, taken = [], 0
     for _, cell, meeting, lists in sorted(options):
         if len(chosen) < count and not meeting & taken:
             taken |= meeting
-            chosen.append((start + minutes(5 * cell), lists))
+            chosen.append((midnights[0] + minutes(cell), lists))
     return chosen
+
+
+def when(start, end, zone):
+    start, end = start.astimezone(zone), end.astimezone(zone)
+    start_offset, end_offset = start.isoformat()[-6:], end.isoformat()[-6:]
+    if (start.date(), start_offset) == (end.date(), end_offset):
+        return f"{start:%a %F %H:%M} to {end:%H:%M} {end_offset}"
+    return f"{start:%a %F %H:%M} {start_offset} to {end:%a %F %H:%M} {end_offset}"
 
 
 def check(seed):
     random.seed(seed)
     first_day = datetime(random.choice([2039, 2040]), random.choice([2, 3, 3, 10, 10, 12]), random.randint(1, 28))
     days, duration, count = random.randint(1, 31), random.choice([15, 50, 120]), random.choice([3, 9999, 9999])
+    zone, step = ZoneInfo(random.choice(["UTC", *ZONES])), random.choice([None, None, 7, 25, 60, 100, 1440])
     guests = random.sample(["ann@acme.example", "al@acme.example", "bo@birch.example", "gone@birch.example"], 3)
     required = guests[:random.randint(1, 2)]
     calendars.clear()
     calendars.update({guest: random_calendar(first_day) for guest in guests if not guest.startswith("gone")})
 
     is_unconfirmed = "gone@birch.example" in required
-    times = expected_times(guests, required, first_day, days, duration, count)
+    times = expected_times(guests, required, first_day, days, zone, duration, step or 15, count)
     lines = [] if times else ["No time was found."]
     for number, (start, lists) in enumerate(times, 1):
-        end = start + minutes(duration)
-        when = f"{end:%H:%M}" if end.day == start.day else f"{end:%a %F %H:%M}"
-        when = f"{start:%a %F %H:%M}{'' if end.day == start.day else ' +00:00'} to {when} +00:00"
-        lines.append(f"{number}. {when}{' (unconfirmed)' if is_unconfirmed else ''}")
+        lines.append(f"{number}. {when(start, start + minutes(duration), zone)}{' (unconfirmed)' if is_unconfirmed else ''}")
         lines += [f"   {name}: {', '.join(names)}" for name, names in lists.items() if names]
     if "gone@birch.example" in guests:
         role = "required" if is_unconfirmed else "optional"
@@ -176,7 +196,8 @@ def check(seed):
 
     names = " ".join(f"{'-r' if guest in required else '-o'} {guest}" for guest in guests)
     last_day = first_day + timedelta(days=days - 1)
-    run = meet(f"{names} -d {duration}m -n {count} --from {first_day:%F} --to {last_day:%F} --zone UTC")
+    arguments = f"{names} -d {duration}m -n {count} --from {first_day:%F} --to {last_day:%F}" + (f" --step {step}m" if step else "")
+    run = meet(arguments, TZ=zone.key) if random.random() < 0.3 else meet(f"{arguments} --zone {zone}", TZ="Asia/Tokyo")
     for got, wanted in zip(run.stdout.splitlines() + [None], lines + [None]):
         assert got == wanted, f"seed {seed}: got {got!r}, expected {wanted!r} {run.stderr}\n{calendars}"
     assert run.returncode == (3 if is_unconfirmed else 0 if times else 1), f"seed {seed}: {run}"
