@@ -9,9 +9,10 @@ import json
 import sys
 from datetime import datetime, timedelta
 from urllib.parse import parse_qsl, unquote, urlsplit
-from zoneinfo import ZoneInfo
+from zoneinfo import ZoneInfo, available_timezones
 
 PAGE_SIZE = 500
+KNOWN_ZONES = available_timezones()
 
 
 def offsets(name, start, end):
@@ -39,7 +40,7 @@ def answer(calendar, part, query):
     if part == "clocks":
         start, end = datetime.fromisoformat(query["from"]), datetime.fromisoformat(query["to"])
         names = {calendar["zone"]} | {event["zone"] for event in calendar["events"] if "zone" in event}
-        zones = {name: offsets(name, start, end) for name in names}
+        zones = {name: offsets(name, start, end) for name in names & KNOWN_ZONES}
         return {"from": query["from"], "to": query["to"], "home": calendar["zone"], "zones": zones}
 
     first = int(query.get("page", 0))

@@ -10,12 +10,22 @@ from itertools import pairwise
 from zoneinfo import ZoneInfo
 
 from repeats import CODES, repeats
-from servers import calendars, meet
+from servers import calendars, demo, meet, refused
+
+demo.PAGE_SIZE = 2
 
 ZONES = ["Europe/Paris", "America/New_York", "Asia/Kathmandu", "Australia/Lord_Howe", "Pacific/Kiritimati", "Pacific/Pago_Pago"]
 ZONES += ["America/Havana", "Asia/Beirut"]  # Their clocks skip or repeat the hour at midnight.
 DAYS = ["mon", "tue", "wed", "thu", "fri", "sat", "sun"]
 HEADINGS = ["can attend", "busy", "outside working hours", "unknown, calendar unreadable"]
+
+# Fields that spoil an event, and what the program has to say about each.
+BAD_RULE = {"repeat": "FREQ=DAILY;BYHOUR=9"}
+FLAWS = [
+    (BAD_RULE, "can't follow BYHOUR=9 in its repeat rule"),
+    ({"zone": "Atlantis"}, "the server gave no offsets for Atlantis"),
+    ({"busy": "maybe"}, '"busy": must be true or false'),
+]
 
 
 def minutes(count):
@@ -39,10 +49,11 @@ def random_rule(first_day):
         "YEARLY": ["", weekdays, month_days, numbered, by_position, f"BYDAY={random.randint(1, 52)}MO,-{random.randint(1, 52)}FR"],
     }[frequency]
     until = first_day + timedelta(hours=random.randint(-200, 900))
+    until_format = random.choice(["%Y%m%dT%H%M%SZ", "%Y%m%dT%H%M%SZ", "%Y%m%dT%H%M%S", "%Y%m%d"])
     parts = [
         f"FREQ={frequency};INTERVAL={random.choice([1, 1, 1, 2, 3])};WKST={random.choice(CODES)}",
         random.choice(days),
-        random.choice(["", "", f"COUNT={random.randint(1, 60)}", f"UNTIL={until:%Y%m%dT%H%M%SZ}"]),
+        random.choice(["", "", f"COUNT={random.randint(1, 60)}", f"UNTIL={until:{until_format}}"]),
     ]
     # dateutil searches to the year 9999 for a rule that picks nothing, so avoid those.
     if random.random() < 0.3 and "FR" not in parts[1] and "INTERVAL=1" in parts[0]:
@@ -56,6 +67,8 @@ def local_starts(event, zone, last):
 
 
 def random_times(day):
+    if random.random() < 0.15:
+        return {"start": f"{day:%F}", "end": f"{day + timedelta(days=random.choice([1, 1, 3])):%F}"}
     start = day + minutes(30 * random.randrange(48))
     return {"start": start.isoformat(), "end": (start + minutes(random.choice([30, 45, 120, 600, 3000]))).isoformat()}
 
@@ -68,6 +81,7 @@ def random_event(home, first_day):
     event = random_times(first_day + timedelta(days=random.choice([-800, -360, -60, -10, 0]) + random.randrange(30)))
     event |= random.choice([{}, {"zone": random.choice(ZONES)}])
     event |= random.choice([{}, {"travel": random_travel()}])
+    event |= random.choices([{}, {"busy": True}, {"busy": False}], [6, 1, 1])[0]
     if random.random() < 0.8:
         event["repeat"] = random_rule(first_day)
 
@@ -85,8 +99,44 @@ def random_calendar(first_day):
     always = [{"days": DAYS, "start": "00:00", "end": "24:00"}]
     hours = random.sample(range(24), 2)
     shift = {"days": random.sample(DAYS, 5), "start": f"{hours[0]:02}:00", "end": f"{hours[1]:02}:30"}
-    events = [random_event(zone, first_day) for _ in range(random.randint(1, 4))]
+    events = [random_event(zone, first_day) for _ in range(random.randint(1, 5))]
+    events = [event | random.choice(FLAWS)[0] if random.random() < 0.05 else event for event in events]
     return {"zone": zone, "shifts": random.choice([always, always, [shift]]), "events": events}
+
+
+def random_refusals(guest):
+    paths = ["hours", "events", "events?page=2", "events?page=4"]
+    return {f"/calendars/{guest}/{path}" for path in paths if random.random() < 0.05}
+
+
+def what_is_read(guest):
+    """Returns the part of a guest's calendar that can be read, and why the rest can't."""
+    if guest not in calendars:
+        return {"zone": "UTC", "shifts": None, "events": []}, ["clock offsets: the peer refused it: 404"]
+
+    calendar, problems = dict(calendars[guest]), []
+    if f"/calendars/{guest}/hours" in refused:
+        calendar["shifts"] = None
+        problems.append("working hours: the peer refused it: 403")
+
+    arrived = calendar["events"]
+    for at in range(0, len(arrived), demo.PAGE_SIZE):
+        if f"/calendars/{guest}/events{f'?page={at}' if at else ''}" in refused:
+            arrived = arrived[:at]
+            problems.append("events: the peer refused it: 403")
+            break
+
+    calendar["events"] = []
+    for number, event in enumerate(arrived, 1):
+        if event.get("busy") is False:
+            continue
+        flaws = [problem for fields, problem in FLAWS if fields.items() <= event.items()]
+        problems += [f"event {number}: {problem}" for problem in flaws]
+        if BAD_RULE.items() <= event.items():
+            calendar["events"].append({name: value for name, value in event.items() if name != "repeat"})
+        elif not flaws:
+            calendar["events"].append(event)
+    return calendar, problems
 
 
 def readings(local, zone):
@@ -140,13 +190,18 @@ def expected_times(guests, required, first_day, days, zone, duration, step, coun
         return found
 
     before, after = first_day - timedelta(days=5), first_day + timedelta(days=days + 5)
-    busy = {guest: cells(busy_spans(calendars[guest], after)) for guest in calendars}
-    off = {guest: ~cells(working_spans(calendars[guest], before, after)) for guest in calendars}
+    busy, off, problems = {}, {}, {}
+    for guest in guests:
+        calendar, problems[guest] = what_is_read(guest)
+        busy[guest] = cells(busy_spans(calendar, after))
+        off[guest] = 0 if calendar["shifts"] is None else ~cells(working_spans(calendar, before, after))
 
     def heading(guest, meeting):
-        if guest not in calendars:
-            return HEADINGS[3]
-        return HEADINGS[1] if meeting & busy[guest] else HEADINGS[2] if meeting & off[guest] else HEADINGS[0]
+        if meeting & busy[guest]:
+            return "busy"
+        if meeting & off[guest]:
+            return "outside working hours"
+        return "unknown, calendar unreadable" if problems[guest] else "can attend"
 
     options = []
     for cell in (cell for today, tomorrow in pairwise(midnights) for cell in range(minute(today), minute(tomorrow), step)):
@@ -179,29 +234,33 @@ def check(seed):
     first_day = datetime(random.choice([2039, 2040]), random.choice([2, 3, 3, 10, 10, 12]), random.randint(1, 28))
     days, duration, count = random.randint(1, 31), random.choice([15, 50, 120]), random.choice([3, 9999, 9999])
     zone, step = ZoneInfo(random.choice(["UTC", *ZONES])), random.choice([None, None, 7, 25, 60, 100, 1440])
-    guests = random.sample(["ann@acme.example", "al@acme.example", "bo@birch.example", "gone@birch.example"], 3)
+    guests = random.sample(["ann@acme.example", "al@acme.example", "bo@birch.example", "bea@birch.example", "gone@birch.example"], 3)
     required = guests[:random.randint(1, 2)]
     calendars.clear()
     calendars.update({guest: random_calendar(first_day) for guest in guests if not guest.startswith("gone")})
+    refused.clear()
+    refused.update(*(random_refusals(guest) for guest in guests))
 
-    is_unconfirmed = "gone@birch.example" in required
+    unread = {guest: problems for guest in guests if (problems := what_is_read(guest)[1])}
+    is_unconfirmed = any(guest in unread for guest in required)
     times = expected_times(guests, required, first_day, days, zone, duration, step or 15, count)
     lines = [] if times else ["No time was found."]
     for number, (start, lists) in enumerate(times, 1):
         lines.append(f"{number}. {when(start, start + minutes(duration), zone)}{' (unconfirmed)' if is_unconfirmed else ''}")
         lines += [f"   {name}: {', '.join(names)}" for name, names in lists.items() if names]
-    if "gone@birch.example" in guests:
-        role = "required" if is_unconfirmed else "optional"
-        lines += ["", "Calendars that couldn't be read:", f"   gone@birch.example ({role}): clock offsets: the peer refused it: 404"]
+    if unread:
+        lines += ["", "Calendars that couldn't be read:"]
+    for guest, (first, *rest) in unread.items():
+        lines.append(f"   {guest} ({'required' if guest in required else 'optional'}): {first}{f' (and {len(rest)} more)' if rest else ''}")
 
     names = " ".join(f"{'-r' if guest in required else '-o'} {guest}" for guest in guests)
     last_day = first_day + timedelta(days=days - 1)
     arguments = f"{names} -d {duration}m -n {count} --from {first_day:%F} --to {last_day:%F}" + (f" --step {step}m" if step else "")
     run = meet(arguments, TZ=zone.key) if random.random() < 0.3 else meet(f"{arguments} --zone {zone}", TZ="Asia/Tokyo")
     for got, wanted in zip(run.stdout.splitlines() + [None], lines + [None]):
-        assert got == wanted, f"seed {seed}: got {got!r}, expected {wanted!r} {run.stderr}\n{calendars}"
+        assert got == wanted, f"seed {seed}: got {got!r}, expected {wanted!r} {run.stderr}\n{arguments}\n{refused}\n{calendars}"
     assert run.returncode == (3 if is_unconfirmed else 0 if times else 1), f"seed {seed}: {run}"
 
 
-for seed in range(int(sys.argv[1]) if sys.argv[1:] else 200):
+for seed in range(int(sys.argv[1]) if sys.argv[1:] else 300):
     check(seed)
