@@ -25,6 +25,7 @@
 - A time that has already begun isn't offered, and a meeting has to end within the range.
 - A meeting may start at the moment when a commitment or its travel ends.
 - Where the clocks repeat or skip a local time, an event blocks both readings of it, and a shift takes the one that makes it shorter.
+- Clock offsets are asked for from ten days before the range. If a long occurrence began more than nine days before it, an `UNTIL` in UTC cuts that occurrence off only if it would at any offset, so a doubtful one blocks. If it began in a skipped hour before the offsets do, it ends at its stated time.
 - An event's first start is always an occurrence, even if its rule wouldn't pick it. It then doesn't add to `COUNT`.
 - A move blocks its new time even if the same occurrence is also canceled, or the series has no such occurrence.
 - Each try of a call gets 10 seconds and 16 MB, and all the pages of one guest's events get two minutes.

@@ -74,17 +74,22 @@ fn Event.series_near(self, repeat: Rule, clock: Zone, range: Span) -> List<Occur
   var series = List<Occurrence>()
   for date in recurrence.dates(repeat, @start.date, first, last) {
     start = LocalTime { date, time: @start.time }
-    if start != @start and has_ended(repeat, start, clock) { continue }
+    if start != @start and has_ended(repeat, start, clock, range) { continue }
     series.push(Occurrence { start, end: start.plus(length) else fail EndsTooLate {} })
   }
 
   series
 }
 
-fn has_ended(repeat: Rule, start: LocalTime, clock: Zone) -> Bool {
+fn has_ended(repeat: Rule, start: LocalTime, clock: Zone, range: Span) -> Bool {
   match repeat.ending {
     :until_local(last) => not is_in_order(start, last)
-    :until_instant(last) => clocks.earliest(clock, start) > last
+    :until_instant(last) => {
+      // A long occurrence can start before the offsets that were asked for. Its own offset is then
+      // unknown, so it's left out only if it would be too late at any.
+      soonest = start.date.at(start.time) - 24h
+      clocks.earliest(clock, start) > last and (soonest >= range.start - reach or soonest > last)
+    }
     :endless | :count(_) => false
   }
 }

@@ -1,3 +1,4 @@
+import ./clocks { ClockTable, Clocks }
 import ./paris { local, paris, utc_span }
 import ./timeline { Timeline }
 
@@ -55,6 +56,17 @@ test "UNTIL includes an occurrence that starts at that very time" {
   expect blocked(mondays([], "FREQ=WEEKLY;UNTIL={on_time}")) == [first_monday(), second_monday()]
   too_early = each("20270328", "20270329T095959", "20270329T075959Z")
   expect blocked(mondays([], "FREQ=WEEKLY;UNTIL={too_early}")) == [first_monday()]
+}
+
+test "UNTIL doesn't cut off a long occurrence that began before the server's offsets do" {
+  // Paris was two hours ahead on October 1, but the server only speaks of November.
+  offsets = `{"from": "2027-11-01T00:00:00Z", "to": "2027-12-01T00:00:00Z", "home": "Paris", "zones": {"Paris": {"offset_minutes": 60, "changes": []}}}`
+  range = utc_span("11-15T00:00", "11-16T00:00")
+  winter = Clocks.of(json.decode<ClockTable>(offsets), range).home
+
+  (until, is_blocked) = each(("20270930T220000Z", true), ("20270929T235959Z", false))
+  leave = Event { start: local("01-01"), end: local("03-01"), repeat: "FREQ=MONTHLY;UNTIL={until}" }
+  expect Timeline.of(leave.commitments(winter, range)).has_all_of(range) == is_blocked
 }
 
 test "travel moves with an occurrence, unless the move gives its own" {

@@ -16,6 +16,7 @@ demo.PAGE_SIZE = 2
 
 ZONES = ["Europe/Paris", "America/New_York", "Asia/Kathmandu", "Australia/Lord_Howe", "Pacific/Kiritimati", "Pacific/Pago_Pago"]
 ZONES += ["America/Havana", "Asia/Beirut"]  # Their clocks skip or repeat the hour at midnight.
+EPOCH = datetime.fromtimestamp(0, timezone.utc)
 DAYS = ["mon", "tue", "wed", "thu", "fri", "sat", "sun"]
 HEADINGS = ["can attend", "busy", "outside working hours", "unknown, calendar unreadable"]
 
@@ -61,9 +62,9 @@ def random_rule(first_day):
     return ";".join(part for part in parts if part)
 
 
-def local_starts(event, zone, last):
+def local_starts(event, zone, offsets_from, last):
     start = datetime.fromisoformat(event["start"])
-    return sorted({start, *(repeats(event["repeat"], start, zone, last) if "repeat" in event else [])})
+    return sorted({start, *(repeats(event["repeat"], start, zone, offsets_from, last) if "repeat" in event else [])})
 
 
 def random_times(day):
@@ -85,7 +86,7 @@ def random_event(home, first_day):
     if random.random() < 0.8:
         event["repeat"] = random_rule(first_day)
 
-    starts = local_starts(event, ZoneInfo(event.get("zone", home)), first_day + timedelta(days=60))
+    starts = local_starts(event, ZoneInfo(event.get("zone", home)), EPOCH, first_day + timedelta(days=60))
     event["exceptions"] = []
     for original in set(random.choices(starts[:1] + starts[-20:], k=random.randrange(4))):
         new_day = first_day + timedelta(days=random.randint(-10, 40))
@@ -94,12 +95,28 @@ def random_event(home, first_day):
     return event
 
 
-def random_calendar(first_day):
+def random_distant_event(first_day, days):
+    """Returns a yearly event that only just reaches the range, or misses it, by its length or its travel."""
+    zone, length = ZoneInfo(random.choice(ZONES)), timedelta(days=random.choice([0, 2, 12, 70, 200]), hours=1)
+    travel, slack = random.choice([0, 5000, 10080]), minutes(30 * random.randint(-60, 60))
+    if random.random() < 0.7:
+        start, side = first_day - minutes(travel // 30 * 30) - length + slack, "after_minutes"
+    else:
+        start, side = first_day + timedelta(days=days) + minutes(travel // 30 * 30) + slack, "before_minutes"
+
+    until = min(readings(start, zone)) - timedelta(seconds=random.choice([0, 0, 1, 200_000]))
+    rule = f"FREQ=YEARLY;BYMONTH={start.month};BYMONTHDAY={start.day}" + random.choice(["", f";UNTIL={until:%Y%m%dT%H%M%SZ}"])
+    first = start - timedelta(days=800)
+    return {"start": first.isoformat(), "end": (first + length).isoformat(), "zone": zone.key, "repeat": rule, "travel": {side: travel}, "exceptions": []}
+
+
+def random_calendar(first_day, days):
     zone = random.choice(ZONES)
     always = [{"days": DAYS, "start": "00:00", "end": "24:00"}]
     hours = random.sample(range(24), 2)
     shift = {"days": random.sample(DAYS, 5), "start": f"{hours[0]:02}:00", "end": f"{hours[1]:02}:30"}
-    events = [random_event(zone, first_day) for _ in range(random.randint(1, 5))]
+    events = [random_event(zone, first_day) for _ in range(random.randint(1, 4))]
+    events += [random_distant_event(first_day, days) for _ in range(random.randint(0, 2))]
     events = [event | random.choice(FLAWS)[0] if random.random() < 0.05 else event for event in events]
     return {"zone": zone, "shifts": random.choice([always, always, [shift]]), "events": events}
 
@@ -143,11 +160,11 @@ def readings(local, zone):
     return [local.replace(tzinfo=zone, fold=fold).astimezone(timezone.utc) for fold in [0, 1]]
 
 
-def busy_spans(calendar, last):
+def busy_spans(calendar, offsets_from, last):
     for event in calendar["events"]:
         zone = ZoneInfo(event.get("zone", calendar["zone"]))
         length = datetime.fromisoformat(event["end"]) - datetime.fromisoformat(event["start"])
-        occurrences = {start: (start, start + length, event.get("travel", {})) for start in local_starts(event, zone, last)}
+        occurrences = {start: (start, start + length, event.get("travel", {})) for start in local_starts(event, zone, offsets_from, last)}
         for change in event["exceptions"]:
             original = datetime.fromisoformat(change["original"])
             occurrences.pop(original, None)
@@ -157,7 +174,8 @@ def busy_spans(calendar, last):
 
         for start, end, travel in occurrences.values():
             starts, ends = readings(start, zone), readings(end, zone)
-            if starts[0] > starts[1]:  # The clocks skip the start.
+            is_skipped = starts[0] > starts[1]
+            if is_skipped and start.replace(minute=0, tzinfo=zone) > offsets_from:
                 ends.append(starts[0] + (end - start))
             yield min(starts) - minutes(travel.get("before_minutes", 0)), max(ends) + minutes(travel.get("after_minutes", 0))
 
@@ -189,11 +207,11 @@ def expected_times(guests, required, first_day, days, zone, duration, step, coun
                 found |= (1 << minute(end)) - (1 << minute(start))
         return found
 
-    before, after = first_day - timedelta(days=5), first_day + timedelta(days=days + 5)
+    before, after = first_day - timedelta(days=5), first_day + timedelta(days=days + 12)
     busy, off, problems = {}, {}, {}
     for guest in guests:
         calendar, problems[guest] = what_is_read(guest)
-        busy[guest] = cells(busy_spans(calendar, after))
+        busy[guest] = cells(busy_spans(calendar, midnights[0] - timedelta(days=10), after))
         off[guest] = 0 if calendar["shifts"] is None else ~cells(working_spans(calendar, before, after))
 
     def heading(guest, meeting):
@@ -237,7 +255,7 @@ def check(seed):
     guests = random.sample(["ann@acme.example", "al@acme.example", "bo@birch.example", "bea@birch.example", "gone@birch.example"], 3)
     required = guests[:random.randint(1, 2)]
     calendars.clear()
-    calendars.update({guest: random_calendar(first_day) for guest in guests if not guest.startswith("gone")})
+    calendars.update({guest: random_calendar(first_day, days) for guest in guests if not guest.startswith("gone")})
     refused.clear()
     refused.update(*(random_refusals(guest) for guest in guests))
 

@@ -74,18 +74,20 @@ def by_dateutil(parts, start, last):
     return list(takewhile(lambda day: day <= last, rrulestr(rule, dtstart=start)))
 
 
-def is_past(until, start, zone):
-    """A start that the clocks make doubtful is past UNTIL only if both of its readings are."""
+def is_past(until, start, zone, offsets_from):
+    """A start that the clocks make doubtful is past UNTIL only if all of its readings are."""
     end = datetime.strptime(f"{until}T235959"[:15], "%Y%m%dT%H%M%S")
     if not until.endswith("Z"):
         return start > end
+    if (start - timedelta(days=1)).replace(tzinfo=timezone.utc) < offsets_from:  # Any offset is possible.
+        return start - timedelta(days=1) > end
     return all(start.replace(tzinfo=zone, fold=fold) > end.replace(tzinfo=timezone.utc) for fold in [0, 1])
 
 
-def repeats(rule, start, zone, last):
+def repeats(rule, start, zone, offsets_from, last):
     """Returns the local starts that `rule` picks, from `start` to `last`."""
     parts = dict(part.split("=") for part in rule.split(";"))
     until = parts.pop("UNTIL", None)
     starts = by_walking(parts, start, last)
     assert not rrulestr or starts == by_dateutil(parts, start, last), f"dateutil differs on {rule} from {start}"
-    return [day for day in starts if not (until and is_past(until, day, zone))]
+    return [day for day in starts if not (until and is_past(until, day, zone, offsets_from))]
