@@ -4,6 +4,10 @@ import time
 import zone { LocalTime, Zone }
 import ./timeline { Span }
 
+// No Zone is further from UTC than this. A server's zones are within a day of it, but their type
+// doesn't say so.
+pub const max_offset: Duration = 170h
+
 data Change { at: Moment, offset_minutes: time.Offset }
 data Offsets { offset_minutes: time.Offset, changes: List<Change> }
 
@@ -49,13 +53,55 @@ pub fn latest(clock: Zone, local: LocalTime) -> Moment {
   }
 }
 
+// The instant at which a clock in UTC shows `local`, in microseconds.
+pub spec fn face(local: LocalTime) -> Int { local.date.at(local.time).micros() }
+
+// The zone library says nothing about the first and last years that a date can have.
+pub spec fn is_ordinary(local: LocalTime) -> Bool { 0 < local.date.year < 9999 }
+
+pub spec fn ever_shows(clock: Zone, local: LocalTime) -> Bool {
+  any moment: Moment { clock.shows(moment, local) }
+}
+
 // How far a clock's hands move between two local times.
 pub fn distance(start: LocalTime, end: LocalTime) -> Duration {
+  claim result.micros() == face(end) - face(start)
+
   end.date.at(end.time) - start.date.at(start.time)
+}
+
+// Returns what a clock shows once its hands have moved on by `length`, or none after the year 9999.
+pub fn after(start: LocalTime, length: Duration) -> LocalTime? {
+  spec goal = face(start) + length.micros()
+  claim if length >= 0s and length.micros() % 1000 == 0 {
+    if result is some(end) { face(end) == goal } else { goal > time.max_millis * 1000 }
+  }
+
+  start.plus(length)
+}
+
+pub proof fn face_is_unique(a: LocalTime, b: LocalTime) {
+  claim if face(a) == face(b) { a == b }
 }
 
 // Returns a span that covers every reading of an event's local times.
 pub fn widest_span(clock: Zone, start: LocalTime, end: LocalTime) -> Span {
+  // **The right local time.** It runs from the first time that the clock shows `start` to the last
+  // time that it shows `end`, and is longer only where the clocks skip one of them.
+  claim if is_ordinary(start) and is_ordinary(end) {
+    every moment: Moment {
+      (if clock.shows(moment, start) {
+        result.start <= moment and clock.shows(result.start, start)
+      })
+        and if clock.shows(moment, end) {
+          moment <= result.end and if ever_shows(clock, start) { clock.shows(result.end, end) }
+        }
+    }
+  }
+
+  claim result.start.micros() > face(start) - max_offset.micros()
+  claim result.end.micros() < face(end) + max_offset.micros()
+
   var last = latest(clock, end)
 
   // RFC 5545 puts off an event whose start is skipped, and keeps its length.

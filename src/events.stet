@@ -1,11 +1,11 @@
 // Works out when an event keeps its guest busy.
 import json { Json }
-import time
+import time { epoch_day }
 import zone { LocalTime, Zone }
-import ./clocks
+import ./clocks { face }
 import ./recurrence
 import ./rule { Rule }
-import ./timeline { Span }
+import ./timeline { Span, is_in_any }
 
 const max_travel_minutes = 7 * 24 * 60
 
@@ -65,23 +65,68 @@ pub fn Event.stated_commitments(self, clock: Zone) -> List<Span> {
   @blocked_by([Occurrence { start: @start, end: @end }], clock)
 }
 
-// Returns the occurrences that the rule gives within reach of `range`, before any exceptions.
+// Returns the occurrences that the rule gives in or near `range`, before any exceptions.
 fn Event.series_near(self, repeat: Rule, clock: Zone, range: Span) -> List<Occurrence> {
+  // **None is lost** that touches the range, by its length, its travel or its zone.
+  claim if succeeds {
+    every usual: Occurrence {
+      if is_in_series(self, repeat, clock, range, usual)
+          and usual_span(self, usual, clock).overlaps(range) {
+        result.has(usual)
+      }
+    }
+  }
+
+  claim if succeeds {
+    every usual in result { is_in_series(self, repeat, clock, range, usual) }
+  }
+
+  claim if fails { @is_too_long(range) }
+
   length = clocks.distance(@start, @end)
-  first = time.date(range.start - reach - length)
-  last = time.date(range.end + reach)
+  first = time.date(range.start - 1m * @travel.after_minutes - clocks.max_offset - length)
+  last = time.date(range.end + 1m * @travel.before_minutes + clocks.max_offset)
+
+  dates = recurrence.dates(repeat, @start.date, first, last)
+  prove every usual: Occurrence {
+    if is_in_series(self, repeat, clock, range, usual)
+        and usual_span(self, usual, clock).overlaps(range) {
+      dates.has(usual.start.date)
+    }
+  }
 
   var series = List<Occurrence>()
-  for date in recurrence.dates(repeat, @start.date, first, last) {
+  for at, date in dates {
+    invariant every usual: Occurrence {
+      series.has(usual)
+        == (is_in_series(self, repeat, clock, range, usual) and dates[..at].has(usual.start.date))
+    }
+
     start = LocalTime { date, time: @start.time }
+    prove every day: time.Date {
+      dates[..at + 1].has(day) == (dates[..at].has(day) or day == date)
+    }
+
+    prove dates.has(date) and recurrence.falls_on(repeat, @start.date, date)
+    prove epoch_day(date) <= epoch_day(last)
     if start != @start and has_ended(repeat, start, clock, range) { continue }
-    series.push(Occurrence { start, end: start.plus(length) else fail EndsTooLate {} })
+    end = clocks.after(start, length) else fail EndsTooLate {}
+    prove is_in_series(self, repeat, clock, range, Occurrence { start, end })
+    prove every other: LocalTime {
+      if face(other) == face(end) { other == end }
+    } by {
+      clocks.face_is_unique(other, end)
+    }
+
+    series.push(Occurrence { start, end })
   }
 
   series
 }
 
 fn has_ended(repeat: Rule, start: LocalTime, clock: Zone, range: Span) -> Bool {
+  claim result == is_past_until(repeat, start, clock, range)
+
   match repeat.ending {
     :until_local(last) => not is_in_order(start, last)
     :until_instant(last) => {
@@ -143,6 +188,34 @@ fn with_travel(span: Span, travel: Travel) -> Span {
   claim result.end == span.end + 1m * travel.after_minutes
 
   Span { start: span.start - 1m * travel.before_minutes, end: span.end + 1m * travel.after_minutes }
+}
+
+// Whether the rule gives this occurrence, before any exceptions.
+spec fn is_in_series(
+  event: Event,
+  repeat: Rule,
+  clock: Zone,
+  range: Span,
+  usual: Occurrence,
+) -> Bool {
+  recurrence.falls_on(repeat, event.start.date, usual.start.date)
+    and usual.start.time == event.start.time
+    and face(usual.end) - face(usual.start) == face(event.end) - face(event.start)
+    and (usual.start == event.start or not is_past_until(repeat, usual.start, clock, range))
+}
+
+// `range` only says how far back the offsets are known.
+spec fn is_past_until(repeat: Rule, start: LocalTime, clock: Zone, range: Span) -> Bool {
+  soonest = face(start) - 24h.micros()
+  (repeat.ending is :until_local(last) and face(start) > face(last))
+    or (repeat.ending is :until_instant(until)
+      and clocks.earliest(clock, start) > until
+      and (soonest > until.micros() or soonest >= range.start.micros() - reach.micros()))
+}
+
+// Whether an occurrence that starts soon after `range` would end after the year 9999.
+pub spec fn Event.is_too_long(self, range: Span) -> Bool {
+  range.end.micros() + (16 * 24h).micros() + face(@end) - face(@start) > time.max_millis * 1000
 }
 
 spec fn is_changed(event: Event, start: LocalTime) -> Bool {
