@@ -45,3 +45,9 @@ test "an event whose rule can't be followed still blocks its first time and any 
     == [utc_span("03-01T10:00", "03-01T11:00"), utc_span("03-01T14:00", "03-01T15:00")]
   expect not schedule.is_complete()
 }
+
+test "an event that would end after the year 9999 is reported, and still blocks its first time" {
+  schedule = schedule_of([`"start": "2027-01-01", "end": "9999-12-31", "repeat": "FREQ=DAILY"`])
+  expect schedule.problems == ["event 1: an occurrence ends after the year 9999"]
+  expect schedule.status(utc_span("03-01T10:00", "03-01T11:00")) == :busy
+}

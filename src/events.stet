@@ -46,6 +46,24 @@ data Occurrence { start: LocalTime, end: LocalTime }
 
 pub type EndsTooLate {}
 
+// Whether a busy event keeps its guest busy at `moment`: in an occurrence that's neither moved nor
+// canceled, or at the new time of a move, with the travel to and from either.
+pub spec fn Event.blocks(self, clock: Zone, range: Span, moment: Moment) -> Bool {
+  opaque
+  (any usual: Occurrence {
+    has_occurrence(self, clock, range, usual)
+      and not is_changed(self, usual.start)
+      and usual_span(self, usual, clock).has(moment)
+  })
+    or any exception in @exceptions {
+      exception is :moved(moved) and moved_span(self, moved, clock).has(moment)
+    }
+}
+
+pub spec fn Event.has_bad_rule(self) -> Bool {
+  @repeat is some(text) and not (rule.parse(text) succeeds)
+}
+
 // Returns all the time that the event blocks in `range`, and may return some outside it.
 pub fn Event.commitments(self, clock: Zone, range: Span) -> List<Span> {
   // **Moved in from anywhere.** A moved occurrence blocks its new time, whatever the range is.
@@ -55,6 +73,15 @@ pub fn Event.commitments(self, clock: Zone, range: Span) -> List<Span> {
     }
   }
 
+  // **Exactly its own time.** So a move frees the old time, and no other occurrence is lost.
+  claim if succeeds {
+    every moment: Moment {
+      if range.has(moment) { is_in_any(result, moment) == @blocks(clock, range, moment) }
+    }
+  }
+
+  claim if succeeds { not @has_bad_rule() } else { @has_bad_rule() or @is_too_long(range) }
+
   text = @repeat else return @stated_commitments(clock)
   @blocked_by(@series_near(rule.parse(text), clock, range), clock)
 }
@@ -62,6 +89,17 @@ pub fn Event.commitments(self, clock: Zone, range: Span) -> List<Span> {
 // Returns the time that's blocked by the first occurrence and the moved ones, which are known
 // without following a rule.
 pub fn Event.stated_commitments(self, clock: Zone) -> List<Span> {
+  // It's never too much, and it's everything if there's no rule to follow.
+  claim every range: Span {
+    every moment: Moment {
+      if @repeat is none or @has_bad_rule() {
+        is_in_any(result, moment) == @blocks(clock, range, moment)
+      } else if is_in_any(result, moment) {
+        @blocks(clock, range, moment)
+      }
+    }
+  }
+
   @blocked_by([Occurrence { start: @start, end: @end }], clock)
 }
 
@@ -188,6 +226,14 @@ fn with_travel(span: Span, travel: Travel) -> Span {
   claim result.end == span.end + 1m * travel.after_minutes
 
   Span { start: span.start - 1m * travel.before_minutes, end: span.end + 1m * travel.after_minutes }
+}
+
+// An event whose rule can't be read has only its first occurrence, as far as anyone knows.
+spec fn has_occurrence(event: Event, clock: Zone, range: Span, usual: Occurrence) -> Bool {
+  (usual.start == event.start and usual.end == event.end)
+    or (event.repeat is some(text)
+      and rule.parse(text) returns repeat
+      and is_in_series(event, repeat, clock, range, usual))
 }
 
 // Whether the rule gives this occurrence, before any exceptions.
