@@ -76,6 +76,17 @@ pub fn Calendar.schedule(self, range: Span) -> Schedule {
     }
   }
 
+  // The working hours are the shifts that were sent, on the guest's own clock.
+  claim if @shifts is some(weekly) {
+    result.working is some(hours) and every moment: Moment {
+      if range.has(moment) {
+        hours.has(moment) == shifts.is_at_work(weekly, @clocks.home, moment)
+      }
+    }
+  } else {
+    result.working is none
+  }
+
   // **Nothing is dropped silently.** The schedule is complete only if every part arrived, and
   // every event was understood. Nor is a good calendar refused.
   spec has_arrived = @problems.is_empty() and @shifts is not none

@@ -42,12 +42,24 @@ pub fn Clocks.named(self, name: Str) -> read Zone? { @zones.get(name) }
 // Where the clocks change, a local time can happen twice or be skipped, and so has two readings.
 // Elsewhere these two functions agree.
 pub fn earliest(clock: Zone, local: LocalTime) -> Moment {
+  claim every moment: Moment {
+    if is_ordinary(local) and clock.shows(moment, local) {
+      result <= moment and clock.shows(result, local)
+    }
+  }
+
   match clock.to_moment(local) {
     :unique(first) | :ambiguous(first, _) | :skipped(first, _) => first
   }
 }
 
 pub fn latest(clock: Zone, local: LocalTime) -> Moment {
+  claim every moment: Moment {
+    if is_ordinary(local) and clock.shows(moment, local) {
+      moment <= result and clock.shows(result, local)
+    }
+  }
+
   match clock.to_moment(local) {
     :unique(last) | :ambiguous(_, last) | :skipped(_, last) => last
   }
