@@ -26,11 +26,39 @@ Page is Json
 
 pub data Unreadable { reason: Text }
 
+spec fn are_pages_in(found: [RawJson]) -> Bool {
+  every Server.get<Page>(_, _) returned page {
+    every sent in page.events {
+      any kept in found { identical(kept, sent) }
+    }
+  }
+}
+
+spec fn is_from_a_page(kept: RawJson) -> Bool {
+  any Server.get<Page>(_, _) returned page {
+    any sent in page.events { identical(kept, sent) }
+  }
+}
+
 // Returns as much of the calendar as can be had. It fails without the clock offsets, since no other
 // part means anything then.
 pub fn Server.calendar(self, address: Str, range: Span) -> Calendar {
-  claim if succeeds and result.problems.is_empty() {
-    Server.hours returned _ and Server.read_events returned _
+  // **Nothing that arrived is lost,** and no call's failure goes unreported.
+  claim if succeeds { are_pages_in(result.events) }
+  claim if succeeds {
+    every sent in result.events { is_from_a_page(sent) }
+  }
+
+  claim if succeeds {
+    result.problems.is_empty() == (Server.hours returned _ and Server.read_events returned _)
+  }
+
+  claim if succeeds {
+    any Server.clocks(_, _, _) returned known { identical(result.clocks, known) }
+  }
+
+  claim if succeeds {
+    every Server.hours(_, _) returned weekly { result.shifts == weekly }
   }
 
   known = @clocks(address, range) catch e {
@@ -43,7 +71,9 @@ pub fn Server.calendar(self, address: Str, range: Span) -> Calendar {
     none
   }
 
-  @read_events(address, edit found.events) catch e { found.problems.push("events: {e.reason}") }
+  tasks.limit_waits(time_for_events, () => @read_events(address, edit found.events)) catch e {
+    found.problems.push("events: {e.reason}")
+  }
 
   found
 }
@@ -64,22 +94,39 @@ fn Server.hours(self, address: Str) -> List<Shift> {
 
 // If this fails, `found` still has the events that had arrived.
 fn Server.read_events(self, address: Str, edit found: List<RawJson>) {
-  tasks.limit_waits(time_for_events, () => {
-    first = @get<Page>("/calendars/{address}/events")
-    found.extend(first.events)
+  proved require found.is_empty()
+  claim are_pages_in(found) and every sent in found { is_from_a_page(sent) }
 
-    var next = first.next_page, seen = Set<Text>()
-    while next is some(token) {
-      if seen.has(token) {
-        fail Unreadable { reason: "the pages go around in a circle" }
-      }
+  // It succeeds only if it came to the last page, with no call failing and no change of version.
+  claim if succeeds {
+    Server.get never failed
+      and last Server.get<Page>(_, _) returned final
+      and final.next_page is none
+      and every Server.get<Page>(_, _) returned page { page.version == final.version }
+  }
 
-      seen.add(token)
+  first = @get<Page>("/calendars/{address}/events")
+  found.extend(first.events)
 
-      page = @get<Page>("/calendars/{address}/events?page={token}")
-      found.extend(page.events)
-      if page.version != first.version { fail Unreadable { reason: "they changed between pages" } }
-      next = page.next_page
+  version = first.version
+  var next = first.next_page, seen = Set<Text>()
+  while next is some(token) {
+    invariant are_pages_in(found) and every sent in found { is_from_a_page(sent) }
+    invariant Server.get never failed
+    invariant last Server.get<Page>(_, _) returned latest
+      and latest.next_page == next
+      and latest.version == version
+    invariant every Server.get<Page>(_, _) returned earlier { earlier.version == version }
+
+    if seen.has(token) {
+      fail Unreadable { reason: "the pages go around in a circle" }
     }
-  })
+
+    seen.add(token)
+
+    page = @get<Page>("/calendars/{address}/events?page={token}")
+    found.extend(page.events)
+    if page.version != version { fail Unreadable { reason: "they changed between pages" } }
+    next = page.next_page
+  }
 }

@@ -48,6 +48,20 @@ pub fn Companies.schedule(self, guest: Address, range: Span) -> Schedule {
     any Server.calendar(_, _, _) returned sent { sent.problems.is_empty() }
   }
 
+  // The schedule is made from just what the server sent.
+  claim every Server.calendar(_, _, _) returned sent { identical(result, sent.schedule(range)) }
+  claim if @home.domains.has(guest.domain) or @partner.domains.has(guest.domain) {
+    Server.calendar called
+  }
+
+  // **Only the guest's own company is asked,** and only about them.
+  claim before Server.calendar(server, address, asked) {
+    address == guest.text()
+      and asked == range
+      and ((identical(server, @home.server) and @home.domains.has(guest.domain))
+        or (identical(server, @partner.server) and @partner.domains.has(guest.domain)))
+  }
+
   company = @employer_of(guest)
     else return Schedule.unreadable("neither server has the domain {guest.domain}")
   found = company.server.calendar(guest.text(), range) catch e {

@@ -17,6 +17,9 @@ import ./report
 import ./search
 import ./timeline { Span }
 
+// Nothing calls a server but the function that's proved to ask the right one.
+claim never uses Http except [Companies.schedule]
+
 const max_calendars_at_once = 16
 
 // Lists the best times for a meeting between people of two companies.
