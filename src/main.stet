@@ -72,22 +72,126 @@ fn chosen_clock(name: Text?) -> Zone {
   zone.local(system.time_zone()) catch e { fail Failure.bad_usage("{e}, so pass --zone") }
 }
 
+// Whether these are just the people who were named, each with the schedule that was read for them.
+spec fn are_the_guests(guests: [Guest], options: Options, range: Span) -> Bool {
+  (every address in options.required {
+    any guest in guests { is_guest(guest, address, options, range) }
+  })
+    and (every address in options.optional {
+      any guest in guests { is_guest(guest, address, options, range) }
+    })
+    and every guest in guests {
+      any address: Address {
+        (options.required.has(address) or options.optional.has(address))
+          and is_guest(guest, address, options, range)
+      }
+    }
+}
+
+spec fn is_guest(guest: Guest, address: Address, options: Options, range: Span) -> Bool {
+  guest.address == address.text()
+    and guest.is_required == options.required.has(address)
+    and any Companies.schedule(_, who, days) returned schedule {
+      who == address and days == range and identical(guest.schedule, schedule)
+    }
+}
+
+// Whether these are the best of all the starts that the options allow in `range`.
+spec fn are_the_best(
+  times: [Span],
+  guests: [Guest],
+  options: Options,
+  clock: Zone,
+  range: Span,
+) -> Bool {
+  times.size <= options.count
+    and plan.are_distinct_and_in_order(guests, times)
+    and (every meeting in times {
+      search.fits(meeting, range, options.duration)
+        and (any date: Date { search.is_step_of(clock, date, options.step, meeting.start) })
+        and plan.suits(guests, meeting)
+    })
+    and every date: Date {
+      every meeting: Span {
+        if search.is_ordinary(date)
+            and search.fits(meeting, range, options.duration)
+            and search.is_step_of(clock, date, options.step, meeting.start)
+            and plan.suits(guests, meeting) {
+          plan.is_accounted_for(guests, times, options.count, meeting)
+        }
+      }
+    }
+}
+
 // Each guest comes once, and is required if they're named as both.
 fn read_guests(servers: Companies, options: Options, range: Span) -> List<Guest> {
+  claim are_the_guests(result, options, range)
+
   var addresses = List<Address>()
-  for address in options.required + options.optional { addresses.push_unique(address) }
+  named = options.required + options.optional
+  for at, address in named {
+    invariant every other: Address { addresses.has(other) == named[..at].has(other) }
+
+    addresses.push_unique(address)
+  }
 
   // The report says why a call failed, so the client needn't log it too.
-  with Http = client.new_pool(quiet: true) {
+  guests = with Http = client.new_pool(quiet: true) {
     tasks.map(addresses, max_tasks: max_calendars_at_once, address => Guest {
       address: address.text(),
       is_required: options.required.has(address),
       schedule: servers.schedule(address, range),
     })
   }
+
+  prove guests.size == addresses.size
+  prove every at, guest in guests { guest.address == addresses[at].text() }
+  prove every at, guest in guests { guest.is_required == options.required.has(addresses[at]) }
+  prove every at, guest in guests { is_guest(guest, addresses[at], options, range) }
+  prove every address in addresses {
+    options.required.has(address) or options.optional.has(address)
+  }
+
+  prove every address in options.required { addresses.has(address) }
+  prove every address in options.optional { addresses.has(address) }
+  guests
 }
 
 fn run(options: Options) -> Outcome {
+  // **The steps are joined up.** The report is of the best times in the days that were asked for.
+  claim before report.text(guests, times, shown) {
+    any search.range(clock, first, last, _) returned found {
+      identical(clock, shown)
+        and first == options.from
+        and last == options.to
+        and found is some(range)
+        and are_the_guests(guests, options, range)
+        and are_the_best(times, guests, options, clock, range)
+    }
+  }
+
+  // **No clash,** in the words of the guest who'd be double-booked.
+  claim before report.text(_, times, _) {
+    every address in options.required {
+      any Companies.schedule(_, who, days) returned schedule {
+        who == address and every meeting in times {
+          every moment: Moment {
+            if meeting.has(moment) { days.has(moment) and not schedule.busy.has(moment) }
+          }
+        }
+      }
+    }
+  }
+
+  // A script can trust any outcome but `unconfirmed`.
+  claim if succeeds and result != :unconfirmed {
+    every address in options.required {
+      any Companies.schedule(_, who, _) returned schedule {
+        who == address and schedule.is_complete()
+      }
+    }
+  }
+
   servers = companies.configured() catch e { fail Failure.bad_usage("{e}") }
   clock = chosen_clock(options.zone)
   range = search.range(clock, options.from, options.to, Clock.now())

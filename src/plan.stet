@@ -19,7 +19,7 @@ fn is_possible(guests: [Guest], meeting: Span) -> Bool {
     and guests.any(guest => guest.schedule.status(meeting) == :free)
 }
 
-spec fn suits(guests: [Guest], meeting: Span) -> Bool {
+pub spec fn suits(guests: [Guest], meeting: Span) -> Bool {
   (every guest in guests {
     if guest.is_required {
       not guest.schedule.is_committed_during(meeting)
@@ -39,6 +39,14 @@ spec fn is_no_worse(guests: [Guest], a: Span, b: Span) -> Bool {
     or (free_count(guests, a) == free_count(guests, b) and a.start <= b.start)
 }
 
+pub spec fn are_distinct_and_in_order(guests: [Guest], times: [Span]) -> Bool {
+  every i in 0..times.size {
+    every j in i + 1..times.size {
+      not times[i].overlaps(times[j]) and is_no_worse(guests, times[i], times[j])
+    }
+  }
+}
+
 // Returns up to `count` of the candidates, best first. A time is better if more guests can attend,
 // and then if it's earlier.
 pub fn best_times(guests: [Guest], candidates: [Span], count: Int) -> List<Span> {
@@ -55,11 +63,7 @@ pub fn best_times(guests: [Guest], candidates: [Span], count: Int) -> List<Span>
   claim every meeting in result { candidates.has(meeting) and suits(guests, meeting) }
 
   // **Distinct, and best first.**
-  claim every i in 0..result.size {
-    every j in i + 1..result.size {
-      not result[i].overlaps(result[j]) and is_no_worse(guests, result[i], result[j])
-    }
-  }
+  claim are_distinct_and_in_order(guests, result)
 
   // **Nothing better was passed over.**
   claim every candidate in candidates {
@@ -83,7 +87,7 @@ pub fn best_times(guests: [Guest], candidates: [Span], count: Int) -> List<Span>
 
 // A time that suits is listed, or overlaps a listed time that's no worse, or else the list is full
 // of times that are no worse.
-spec fn is_accounted_for(guests: [Guest], chosen: [Span], count: Int, meeting: Span) -> Bool {
+pub spec fn is_accounted_for(guests: [Guest], chosen: [Span], count: Int, meeting: Span) -> Bool {
   chosen.has(meeting)
     or (any pick in chosen {
       pick.overlaps(meeting) and is_no_worse(guests, pick, meeting)

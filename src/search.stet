@@ -37,6 +37,9 @@ pub spec fn fits(meeting: Span, range: Span, duration: Duration) -> Bool {
     and meeting.end == meeting.start + duration
 }
 
+// The zone library says nothing about the years 0 and 9999, and a day ends where the next begins.
+pub spec fn is_ordinary(date: Date) -> Bool { 0 < date.year < 9998 }
+
 // Returns the meetings that fit in `range`, and start a whole number of steps after a midnight.
 pub fn candidates(clock: Zone, range: Span, duration: Duration, step: Duration) -> List<Span> {
   require step > 0s
@@ -45,11 +48,11 @@ pub fn candidates(clock: Zone, range: Span, duration: Duration, step: Duration) 
       and any date: Date { is_step_of(clock, date, step, meeting.start) }
   }
 
-  // **Every start is tried.** The zone library says nothing about the years 0 and 9999.
+  // **Every start is tried.**
   claim every date: Date {
     every meeting: Span {
       if duration > 0s
-          and 0 < date.year < 9998
+          and is_ordinary(date)
           and fits(meeting, range, duration)
           and is_step_of(clock, date, step, meeting.start) {
         result.has(meeting)
@@ -62,7 +65,7 @@ pub fn candidates(clock: Zone, range: Span, duration: Duration, step: Duration) 
   prove every date: Date {
     every meeting: Span {
       if duration > 0s
-          and 0 < date.year < 9998
+          and is_ordinary(date)
           and fits(meeting, range, duration)
           and is_step_of(clock, date, step, meeting.start) {
         days.has(date)
