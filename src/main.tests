@@ -27,7 +27,7 @@ table events_of(address: Str) -> List<Text> {
   else               => [`{"start": "2027-03-09T11:30", "end": "2027-03-09T13:00", "travel": {"before_minutes": 45}}`]
 }
 
-shared type Servers {}
+shared type Servers { calls: List<Text> = [] }
 
 Servers is Peers {
   fn respond(edit self, request: PeerRequest) -> FakeResponse {
@@ -36,6 +36,13 @@ Servers is Peers {
     // A server only ever sees its own token and its own people.
     expect request.header("authorization") == "Bearer {request.peer}-token"
     expect address.ends_with("@{request.peer}.example")
+
+    @calls.push("{address} {part}")
+    if address.starts_with("overloaded@") { return FakeResponse { status: 503 } }
+    if address.starts_with("moved@") {
+      elsewhere = "{peer_address("acme")}/calendars/{address}/{part}"
+      return FakeResponse { status: 307, headers: [("location", elsewhere)] }
+    }
 
     if address.starts_with("private@") { return FakeResponse { status: 403 } }
     zones = if request.peer == "acme" { london } else { new_york }
@@ -118,6 +125,13 @@ test "a guest who's named twice is listed once, and is required" {
            can attend: ann@acme.example, bo@birch.example, al@acme.example
 
         """
+  })
+}
+
+test "addresses whose names differ in case are two guests" {
+  with_servers(() => {
+    expect run_command("-r al@acme.example -o Al@acme.example {two_days} -n 1").stdout
+      .contains("can attend: al@acme.example, Al@acme.example\n")
   })
 }
 
@@ -226,10 +240,36 @@ test "a required guest's known commitments still count if their working hours ca
   })
 }
 
+test "a redirect isn't followed, so one server can't send its token or its people to the other" {
+  with_servers(() => {
+    run = run_command("-r moved@birch.example {two_days}")
+    expect run.exit_code == 3 and Peers.calls == ["moved@birch.example clocks"]
+  })
+}
+
+test "an overloaded server is tried three times, and one that refuses only once" {
+  (name, tries) = each(("overloaded", 3), ("private", 1))
+  with_servers(() => {
+    expect run_command("-r {name}@birch.example {two_days}").exit_code == 3
+    expect Peers.calls.size == tries
+  })
+}
+
+test "a call gets ten seconds" {
+  (delay, exit_code) = each((9s, 0), (11s, 3))
+  with_servers(() => {
+    set_peer("birch", :slow(delay))
+    expect run_command("{ann_and_bo} {two_days}").exit_code == exit_code
+  })
+}
+
 test "a list of pages that never ends is given up on" {
   with_servers(() => {
     run = run_command("-r ann@acme.example -r endless@birch.example {two_days}")
     expect run.exit_code == 3 and run.stdout.contains("endless@birch.example (required): events: ")
+
+    // Each page takes five seconds, and all of them get two minutes.
+    expect Peers.calls.count(call => call == "endless@birch.example events") == 24
   })
 }
 

@@ -25,3 +25,9 @@ Calendars that couldn't be read:
 
 run = meet(f"{guests} --duration 1h --from 2030-03-04 --to 2030-03-05", PARTNER_TOKEN="expired")
 assert run.returncode == 3 and "bo@birch.example (required): clock offsets: " in run.stdout, run
+
+# A reply may be up to 16 MB. Fields that the program doesn't know are ignored.
+for megabytes, code in [(15, 0), (17, 3)]:
+    calendars["al@acme.example"]["events"] = [{"start": "2030-01-01", "end": "2030-01-02", "notes": "x" * megabytes * 2**20}]
+    run = meet("-r al@acme.example --duration 1h --from 2030-03-04 --to 2030-03-05 --zone UTC")
+    assert run.returncode == code, run
