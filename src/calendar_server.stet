@@ -112,11 +112,6 @@ fn Server.read_events(self, address: Str, edit found: List<RawJson>) {
   var next = first.next_page, seen = Set<Text>()
   while next is some(token) {
     invariant are_pages_in(found) and every sent in found { is_from_a_page(sent) }
-    invariant Server.get never failed
-    invariant last Server.get<Page>(_, _) returned latest
-      and latest.next_page == next
-      and latest.version == version
-    invariant every Server.get<Page>(_, _) returned earlier { earlier.version == version }
 
     if seen.has(token) {
       fail Unreadable { reason: "the pages go around in a circle" }

@@ -92,10 +92,6 @@ pub fn after(start: LocalTime, length: Duration) -> LocalTime? {
   start.plus(length)
 }
 
-pub proof fn face_is_unique(a: LocalTime, b: LocalTime) {
-  claim if face(a) == face(b) { a == b }
-}
-
 // Returns a span that covers every reading of an event's local times.
 pub fn widest_span(clock: Zone, start: LocalTime, end: LocalTime) -> Span {
   // **The right local time.** It runs from the first time that the clock shows `start` to the last

@@ -141,21 +141,10 @@ fn Event.series_near(self, repeat: Rule, clock: Zone, range: Span) -> List<Occur
     }
 
     start = LocalTime { date, time: @start.time }
-    prove every day: time.Date {
-      dates[..at + 1].has(day) == (dates[..at].has(day) or day == date)
-    }
-
     prove dates.has(date) and recurrence.falls_on(repeat, @start.date, date)
-    prove epoch_day(date) <= epoch_day(last)
     if start != @start and has_ended(repeat, start, clock, range) { continue }
     end = clocks.after(start, length) else fail EndsTooLate {}
     prove is_in_series(self, repeat, clock, range, Occurrence { start, end })
-    prove every other: LocalTime {
-      if face(other) == face(end) { other == end }
-    } by {
-      clocks.face_is_unique(other, end)
-    }
-
     series.push(Occurrence { start, end })
   }
 

@@ -87,14 +87,15 @@ pub fn dates(rule: Rule, start: Date, first: Date, last: Date) -> List<Date> {
   earliest = if rule.ending is :count(_) { start } else { max(start, first) }
   first_step = (period_of(rule, earliest) - origin) / rule.interval
   last_step = (period_of(rule, last) - origin).floor_div(rule.interval)
-  proof steps_cover(rule, start, earliest, last, first_step, last_step)
 
   // Every date before this day has been dealt with.
   spec var next = epoch_day(earliest)
   for step in first_step..last_step + 1 {
-    invariant next >= epoch_day(earliest)
+    // `found` and `seen` are right as far as `next`.
     invariant is_found_before(rule, start, first, last, found, next)
     invariant is_counted_before(rule, start, seen, next)
+
+    // The picks before `next` are those of the earlier periods.
     invariant every date: Date {
       if is_picked(rule, start, date) and epoch_day(date) >= epoch_day(earliest) {
         (epoch_day(date) < next) == (period_of(rule, date) < origin + step * rule.interval)
@@ -105,8 +106,9 @@ pub fn dates(rule: Rule, start: Date, first: Date, last: Date) -> List<Date> {
     picks = picked_dates(rule, start, period)
     proof picks_of_step(rule, start, step, period)
     for at, date in picks {
-      invariant next >= epoch_day(earliest)
       invariant is_found_before(rule, start, first, last, found, next)
+
+      // The count is kept up a pick at a time.
       invariant is_counted_before(rule, start, seen, next)
       invariant every other: Date {
         if is_picked(rule, start, other) and epoch_day(other) >= epoch_day(earliest) {
@@ -133,7 +135,6 @@ pub fn dates(rule: Rule, start: Date, first: Date, last: Date) -> List<Date> {
 
       proof count_from(rule, start, date)
       if rule.ending is :count(count) and seen == count { return found }
-      prove falls_on(rule, start, date)
       seen += 1
       if date != start and first <= date <= last { found.push(date) }
       spec next = max(next, epoch_day(date) + 1)

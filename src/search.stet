@@ -109,10 +109,6 @@ fn meetings_on(
       found.push(Span { start, end: start + duration })
     }
 
-    prove every other: Moment {
-      if start < other < start + step { not is_step_of(clock, date, step, other) }
-    }
-
     start += step
   }
 

@@ -3,8 +3,6 @@ part of recurrence
 
 proof fn periods_are_in_order(rule: Rule, a: Date, b: Date) {
   claim if epoch_day(a) <= epoch_day(b) { period_of(rule, a) <= period_of(rule, b) }
-
-  time.epoch_day_is_monotonic(b, a)
 }
 
 spec fn is_found_before(
@@ -30,39 +28,6 @@ spec fn is_counted_before(rule: Rule, start: Date, seen: Int, day: Int) -> Bool 
   }
 }
 
-// The steps that `dates` takes reach every pick from `earliest` to `last`.
-proof fn steps_cover(
-  rule: Rule,
-  start: Date,
-  earliest: Date,
-  last: Date,
-  first_step: Int,
-  last_step: Int,
-) {
-  require epoch_day(start) <= epoch_day(earliest)
-  require first_step == (period_of(rule, earliest) - period_of(rule, start)) / rule.interval
-  require last_step == (period_of(rule, last) - period_of(rule, start)).floor_div(rule.interval)
-  claim first_step >= 0
-  claim every date: Date {
-    if epoch_day(earliest) <= epoch_day(date) {
-      period_of(rule, start) + first_step * rule.interval <= period_of(rule, date)
-    }
-  } by {
-    periods_are_in_order(rule, earliest, date)
-  }
-
-  claim every date: Date {
-    if epoch_day(date) <= epoch_day(last) {
-      period_of(rule, date)
-        < period_of(rule, start) + max(first_step, last_step + 1) * rule.interval
-    }
-  } by {
-    periods_are_in_order(rule, date, last)
-  }
-
-  periods_are_in_order(rule, start, earliest)
-}
-
 // A step's period has just its own picks, and there are none from there to the next step's.
 proof fn picks_of_step(rule: Rule, start: Date, step: Int, period: Int) {
   require step >= 0, period == period_of(rule, start) + step * rule.interval
@@ -75,14 +40,7 @@ proof fn picks_of_step(rule: Rule, start: Date, step: Int, period: Int) {
 
   claim every date: Date {
     if period < period_of(rule, date) < period + rule.interval { not is_picked(rule, start, date) }
-  } by {
-    not_a_multiple(period_of(rule, date) - period_of(rule, start), step, rule.interval)
   }
-}
-
-proof fn not_a_multiple(n: Int, step: Int, interval: Int) {
-  require step >= 0, interval >= 1, step * interval < n < step * interval + interval
-  claim n % interval != 0
 }
 
 proof fn none_picked_between(rule: Rule, start: Date, from: Int, to: Int) {
