@@ -139,6 +139,10 @@ fn read_guests(servers: Companies, options: Options, range: Span) -> List<Guest>
     })
   }
 
+  // Each task's result is in its address's place. Saying so in steps keeps the search short.
+  prove guests.size == addresses.size
+  prove every at, guest in guests { guest.address == addresses[at].text() }
+  prove every at, guest in guests { guest.is_required == options.required.has(addresses[at]) }
   prove every at, guest in guests { is_guest(guest, addresses[at], options, range) }
   prove every address in addresses {
     options.required.has(address) or options.optional.has(address)
@@ -146,6 +150,10 @@ fn read_guests(servers: Companies, options: Options, range: Span) -> List<Guest>
 
   prove every address in options.required { addresses.has(address) }
   prove every address in options.optional { addresses.has(address) }
+  prove every address in addresses {
+    any guest in guests { is_guest(guest, address, options, range) }
+  }
+
   guests
 }
 
