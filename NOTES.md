@@ -5,6 +5,7 @@
 - **Should times be listed when a required guest's calendar can't be read?** They are, since the spec asks each time to say whose calendar couldn't be read. Such a time is marked as unconfirmed.
 - **What are "best" and "distinct"?** The best time is the one that the most guests can attend, and then the earliest. Times are distinct if they don't overlap.
 - **Whose travel is it?** Each event says how long its guest travels before and after it. No travel is added for the new meeting, since its place isn't known.
+- **Should a long occurrence block if it's unclear whether `UNTIL` includes it?** It does, as the safer choice, though that can hide times that are really free. Asking the server again for older offsets would settle it.
 - **What are "clock offsets"?** They're taken to be a time zone's offsets from UTC, and not the error in a server's own clock.
 
 ## Rules that always hold
