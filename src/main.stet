@@ -123,12 +123,29 @@ spec fn are_the_best(
     }
 }
 
-// Each guest comes once, and is required if they're named as both.
+// Each guest comes once.
+fn invited(options: Options) -> List<Address> {
+  claim every address: Address {
+    result.has(address) == (options.required.has(address) or options.optional.has(address))
+  }
+
+  var addresses = List<Address>()
+  named = options.required + options.optional
+  for at, address in named {
+    // The search for this is slow, so it's spelled out.
+    invariant every other: Address { addresses.has(other) == named[..at].has(other) }
+
+    addresses.push_unique(address)
+  }
+
+  addresses
+}
+
+// A guest who's named as both is required.
 fn read_guests(servers: Companies, options: Options, range: Span) -> List<Guest> {
   claim are_the_guests(result, options, range)
 
-  var addresses = List<Address>()
-  for address in options.required + options.optional { addresses.push_unique(address) }
+  addresses = invited(options)
 
   // The report says why a call failed, so the client needn't log it too.
   guests = with Http = client.new_pool(quiet: true) {
@@ -144,12 +161,6 @@ fn read_guests(servers: Companies, options: Options, range: Span) -> List<Guest>
   prove every at, guest in guests { guest.address == addresses[at].text() }
   prove every at, guest in guests { guest.is_required == options.required.has(addresses[at]) }
   prove every at, guest in guests { is_guest(guest, addresses[at], options, range) }
-  prove every address in addresses {
-    options.required.has(address) or options.optional.has(address)
-  }
-
-  prove every address in options.required { addresses.has(address) }
-  prove every address in options.optional { addresses.has(address) }
   prove every address in addresses {
     any guest in guests { is_guest(guest, address, options, range) }
   }
