@@ -40,6 +40,10 @@ spec fn is_from_a_page(kept: RawJson) -> Bool {
   }
 }
 
+spec fn pages_leading_to(token: Text) -> Int {
+  Server.get<Page>.calls.count(call => call.result is some(page) and page.next_page == token)
+}
+
 // Returns as much of the calendar as can be had. It fails without the clock offsets, since no other
 // part means anything then.
 pub fn Server.calendar(self, address: Str, range: Span) -> Calendar {
@@ -60,6 +64,9 @@ pub fn Server.calendar(self, address: Str, range: Span) -> Calendar {
   claim if succeeds {
     every Server.hours(_, _) returned weekly { result.shifts == weekly }
   }
+
+  // Only the lack of clock offsets loses the whole calendar.
+  claim fails == (Server.clocks failed)
 
   known = @clocks(address, range) catch e {
     fail Unreadable { reason: "clock offsets: {e.reason}" }
@@ -89,6 +96,12 @@ fn Server.clocks(self, address: Str, range: Span) -> Clocks {
 }
 
 fn Server.hours(self, address: Str) -> List<Shift> {
+  claim if succeeds {
+    any Server.get<Hours>(_, _) returned sent { result == sent.shifts }
+  } else {
+    Server.get failed
+  }
+
   @get<Hours>("/calendars/{address}/hours").shifts
 }
 
@@ -105,6 +118,13 @@ fn Server.read_events(self, address: Str, edit found: List<RawJson>) {
       and every Server.get<Page>(_, _) returned page { page.version == final.version }
   }
 
+  // **Good pages aren't refused.** If every call returned, they differ in version or go around.
+  claim if fails and Server.get never failed {
+    last Server.get<Page>(_, _) returned final
+      and ((final.next_page is some(token) and pages_leading_to(token) > 1)
+        or any Server.get<Page>(_, _) returned page { page.version != final.version })
+  }
+
   first = @get<Page>("/calendars/{address}/events")
   found.extend(first.events)
 
@@ -112,6 +132,13 @@ fn Server.read_events(self, address: Str, edit found: List<RawJson>) {
   var next = first.next_page, seen = Set<Text>()
   while next is some(token) {
     invariant are_pages_in(found) and every sent in found { is_from_a_page(sent) }
+    invariant last Server.get<Page>(_, _) returned latest and latest.next_page == next
+
+    // Some page led to each name in `seen`, and another one led to `next`.
+    invariant every name: Text {
+      pages_leading_to(name)
+        >= (if seen.has(name) { 1 } else { 0 }) + (if next == name { 1 } else { 0 })
+    }
 
     if seen.has(token) {
       fail Unreadable { reason: "the pages go around in a circle" }
