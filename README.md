@@ -43,7 +43,7 @@ The range includes both dates. They and the answer are in `--zone`, or else in t
 ## What's proved
 The proofs lead from the events and shifts that a server sent, once they're decoded, to the times and guests that are handed over to be printed. They cover runs that don't crash.
 
-- **No clash.** No listed time overlaps a required guest's busy time, or goes outside their known working hours. The guests are just those who were named, each with the schedule that was read for them.
+- **No clash.** No listed time overlaps a required guest's busy time, or goes outside their known working hours. The guests are just those who were named, once each, and with the schedule that was read for them.
 - **Busy time.** Within the range, a guest is busy exactly during their busy events' occurrences that weren't moved or canceled, and at the new time of each move, with the travel to and from either. That holds wherever a move came from, and whatever else in the calendar couldn't be read. Each event of each page that arrived counts.
   - An event that can't be decoded, or whose zone has no offsets, blocks nothing. One whose rule can't be read blocks its first occurrence and its moves. One that lasts until about the year 9999 may lose occurrences. Whenever one of these happens, the calendar counts as unreadable.
 - **Repeating events.** No occurrence that touches the range is missed, however long it is, however far its guest travels and whatever its zone, and none is made up. That covers `INTERVAL`, `COUNT`, `UNTIL` and `BYSETPOS`, with the rule in NOTES.md for a doubtful `UNTIL`. Which days a rule's other parts name, and where its weeks, months and years begin, is only tested.
@@ -57,7 +57,7 @@ The proofs lead from the events and shifts that a server sent, once they're deco
 - Besides what's named above: reading the options, the time now, the JSON and the text of a rule; the paths that are called, and asking for enough clock offsets; and the printing and the exit codes' numbers.
 - The built program's whole output is compared with a plain model in Python, on 300 random cases. They have any of nine zones and several steps, all-day, long, distant and non-busy events, and calendars that can only partly be read. Where dateutil is installed, it checks the model's repeat rules too.
 - Servers that are down, stall, refuse, redirect, send nonsense or too much, or fail partway, and the limits on retries and waiting.
-- Size: a year for 100 guests with 7,300 events each takes about two seconds.
+- Size: a year for 100 guests with 7,300 events each takes two or three seconds.
 
 ## What's checked at run time
 The program can connect only to the two servers, and sends each token only to its own.

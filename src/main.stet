@@ -123,8 +123,9 @@ spec fn are_the_best(
     }
 }
 
-// Each guest comes once.
 fn invited(options: Options) -> List<Address> {
+  // Nobody comes twice, which would count them twice toward a time.
+  claim every address in result { result.count(other => other == address) == 1 }
   claim every address: Address {
     result.has(address) == (options.required.has(address) or options.optional.has(address))
   }
@@ -144,6 +145,9 @@ fn invited(options: Options) -> List<Address> {
 // A guest who's named as both is required.
 fn read_guests(servers: Companies, options: Options, range: Span) -> List<Guest> {
   claim are_the_guests(result, options, range)
+
+  // There are no more guests than addresses, so each comes once.
+  claim any invited(_) returned everyone { result.size == everyone.size }
 
   addresses = invited(options)
 
