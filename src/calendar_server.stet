@@ -131,6 +131,7 @@ fn Server.read_events(self, address: Str, edit found: List<RawJson>) {
   version = first.version
   var next = first.next_page, seen = Set<Text>()
   while next is some(token) {
+    // `found` has just the events of the pages so far.
     invariant are_pages_in(found) and every sent in found { is_from_a_page(sent) }
     invariant last Server.get<Page>(_, _) returned latest and latest.next_page == next
 

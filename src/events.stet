@@ -144,7 +144,6 @@ fn Event.series_near(self, repeat: Rule, clock: Zone, range: Span) -> List<Occur
     prove dates.has(date) and recurrence.falls_on(repeat, @start.date, date)
     if start != @start and has_ended(repeat, start, clock, range) { continue }
     end = clocks.after(start, length) else fail EndsTooLate {}
-    prove is_in_series(self, repeat, clock, range, Occurrence { start, end })
     series.push(Occurrence { start, end })
   }
 

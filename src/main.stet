@@ -160,10 +160,9 @@ fn read_guests(servers: Companies, options: Options, range: Span) -> List<Guest>
     })
   }
 
-  // Each task's result is in its address's place. Saying so in steps keeps the search short.
   prove guests.size == addresses.size
-  prove every at, guest in guests { guest.address == addresses[at].text() }
-  prove every at, guest in guests { guest.is_required == options.required.has(addresses[at]) }
+
+  // Each task's result is in its address's place.
   prove every at, guest in guests { is_guest(guest, addresses[at], options, range) }
   prove every address in addresses {
     any guest in guests { is_guest(guest, address, options, range) }

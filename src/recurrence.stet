@@ -117,7 +117,6 @@ pub fn dates(rule: Rule, start: Date, first: Date, last: Date) -> List<Date> {
       }
 
       if date < start { continue }
-      prove is_picked(rule, start, date)
       prove every other: Date {
         if is_picked(rule, start, other) {
           (epoch_day(other) < epoch_day(date))
@@ -128,7 +127,6 @@ pub fn dates(rule: Rule, start: Date, first: Date, last: Date) -> List<Date> {
         periods_are_in_order(rule, date, other)
       }
 
-      prove if epoch_day(date) >= epoch_day(earliest) { next <= epoch_day(date) }
       prove if rule.ending is :count(_) { seen == picks_before(rule, start, epoch_day(date)) } by {
         none_picked_between(rule, start, next, epoch_day(date))
       }
