@@ -117,6 +117,16 @@ test "a time that has begun isn't offered" {
   })
 }
 
+test "a time that begins while the calendars are being read isn't offered" {
+  with_servers(() => {
+    // Ann's four calls take from 09:14:50 to 09:15:26.
+    scenarios.wait(14m + 50s)
+    set_peer("acme", :slow(9s))
+    run = run_command("-r ann@acme.example -d 30m --from 2027-03-01 --to 2027-03-01 --zone UTC")
+    expect run.stdout.starts_with("1. Mon 2027-03-01 09:30 to 10:00 +00:00\n")
+  })
+}
+
 test "a guest who's named twice is listed once, and is required" {
   with_servers(() => {
     expect run_command("-o al@ACME.example {ann_and_bo} -r al@acme.example {two_days}").stdout
