@@ -127,6 +127,27 @@ test "a time that begins while the calendars are being read isn't offered" {
   })
 }
 
+type SecondsOfAnHour = Int where 0 <= it < 3600
+type SecondsOfACall = Int where 0 <= it <= 9
+
+test "the first time that's offered is the next step after the answer, however slow the servers are" (
+  idle: SecondsOfAnHour,
+  home_delay: SecondsOfACall,
+  partner_delay: SecondsOfACall,
+) {
+  with_servers(() => {
+    scenarios.wait(1s * idle + 500ms)
+    set_peer("acme", :slow(1s * home_delay))
+    set_peer("birch", :slow(1s * partner_delay))
+    today = "--from 2027-03-01 --to 2027-03-01 --zone UTC"
+    run = run_command("-r ann@acme.example -o private@birch.example -d 1m --step 1m {today}")
+    next_step = time.time_of_day(Clock.now() + 1m)
+    expect run.stdout.starts_with(
+      "1. Mon 2027-03-01 {next_step.hour.zero_pad(2)}:{next_step.minute.zero_pad(2)} to "
+    )
+  })
+}
+
 test "a guest who's named twice is listed once, and is required" {
   with_servers(() => {
     expect run_command("-o al@ACME.example {ann_and_bo} -r al@acme.example {two_days}").stdout
