@@ -23,7 +23,7 @@
 - Any event that can't be read makes its calendar partly unreadable, even if it's years from the range. If only its rule is at fault, its first occurrence and its moved ones still block.
 - A guest whose domain belongs to neither company has an unreadable calendar.
 - A guest who's named as both required and optional is required. Case matters in an address, except in its domain.
-- A time that has already begun isn't offered, and a meeting has to end within the range.
+- A time that has begun by the time the calendars are read isn't offered, and a meeting has to end within the range.
 - A meeting may start at the moment when a commitment or its travel ends.
 - Where the clocks repeat or skip a local time, an event blocks both readings of it, and a shift takes the one that makes it shorter.
 - Clock offsets are asked for from ten days before the range. If a long occurrence began more than nine days before it, an `UNTIL` in UTC cuts that occurrence off only if it would at any offset, so a doubtful one blocks. If it began in a skipped hour before the offsets do, it ends at its stated time.

@@ -171,6 +171,14 @@ fn read_guests(servers: Companies, options: Options, range: Span) -> List<Guest>
   guests
 }
 
+// Returns what's left of `range` now, which may be nothing.
+fn still_to_come(range: Span) -> Span {
+  claim range.start <= result.start and result.end == range.end
+  claim last Clock.now() returned now and result.start == max(range.start, now)
+
+  Span { start: max(range.start, Clock.now()), end: range.end }
+}
+
 fn run(options: Options) -> Outcome {
   // **The steps are joined up.** The report is of the best times in the days that were asked for.
   claim before report.text(guests, times, shown) {
@@ -180,9 +188,14 @@ fn run(options: Options) -> Outcome {
         and last == options.to
         and found is some(range)
         and are_the_guests(guests, options, range)
-        and are_the_best(times, guests, options, clock, range)
+        and any still_to_come(whole) returned rest {
+          whole == range and are_the_best(times, guests, options, clock, rest)
+        }
     }
   }
+
+  // Reading can take minutes, so the clock is looked at again afterward.
+  claim before still_to_come(_) { read_guests returned _ }
 
   // **No clash,** in the words of the guest who'd be double-booked.
   claim before report.text(_, times, _) {
@@ -212,8 +225,10 @@ fn run(options: Options) -> Outcome {
     else fail Failure.bad_usage("--to is in the past")
 
   guests = read_guests(servers, options, range)
-  candidates = search.candidates(clock, range, options.duration, options.step)
+  upcoming = still_to_come(range)
+  candidates = search.candidates(clock, upcoming, options.duration, options.step)
   times = plan.best_times(guests, candidates, options.count)
+  prove every meeting in times { search.fits(meeting, upcoming, options.duration) }
   io.write_stdout(report.text(guests, times, clock)) catch e {
     fail Failure.output_lost("the output is incomplete: {e}")
   }

@@ -127,6 +127,17 @@ test "a time that begins while the calendars are being read isn't offered" {
   })
 }
 
+test "no time is found if the range ends while the calendars are being read" {
+  with_servers(() => {
+    // It's 23:59:50 on Kiritimati.
+    scenarios.wait(59m + 50s)
+    set_peer("acme", :slow(9s))
+    today = "--from 2027-03-01 --to 2027-03-01 --zone Pacific/Kiritimati"
+    expect run_command("-r ann@acme.example -d 1m --step 1m {today}")
+      == CommandResult { exit_code: 1, stdout: "No time was found.\n" }
+  })
+}
+
 type SecondsOfAnHour = Int where 0 <= it < 3600
 type SecondsOfACall = Int where 0 <= it <= 9
 
