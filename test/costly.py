@@ -1,0 +1,49 @@
+#!/usr/bin/env python3
+# A calendar that costs too much to read is unreadable, and doesn't spoil anybody else's.
+import threading
+import time
+
+from servers import calendars, demo, meet
+
+ANN = "ann@acme.example"
+MONDAY = "-d 1h -n 1 --from 2040-03-05 --to 2040-03-05 --zone UTC"
+OFFICE = {"zone": "UTC", "shifts": [{"days": ["mon"], "start": "09:00", "end": "17:00"}], "events": []}
+
+# The others' calendars arrive while Ann's pages are being read. Only her last page says that she's
+# busy at 09:00.
+old = {"start": "2020-01-01", "end": "2020-01-02"}
+calendars[ANN] = OFFICE | {"events": [old] * 20 * demo.PAGE_SIZE + [{"start": "2040-03-05T09:00", "end": "2040-03-05T10:00"}]}
+is_ann_paging = threading.Event()
+usual_answer = demo.answer
+
+
+def answer(calendar, part, query):
+    if calendar is not calendars[ANN]:
+        is_ann_paging.wait(5)
+    elif part == "events":
+        is_ann_paging.set()
+        time.sleep(0.1)
+    return usual_answer(calendar, part, query)
+
+
+demo.answer = answer
+
+
+def check(costly, problem):
+    guests = [f"{name}@birch.example" for name in costly]
+    calendars.update(zip(guests, (OFFICE | parts for parts in costly.values())))
+    is_ann_paging.clear()
+    run = meet(f"-r {ANN} -o {' -o '.join(guests)} {MONDAY}")
+    assert (run.returncode, run.stdout.splitlines()) == (0, [
+        "1. Mon 2040-03-05 10:00 to 11:00 +00:00",
+        f"   can attend: {ANN}",
+        f"   unknown, calendar unreadable: {', '.join(guests)}",
+        "",
+        "Calendars that couldn't be read:",
+        *(f"   {guest} (optional): {problem}" for guest in guests),
+    ]), run
+
+
+# Each of these events has 744,000 occurrences that touch the range.
+overlapping = {"start": "0001-01-01", "end": "2040-01-01", "repeat": "FREQ=DAILY"}
+check({"overlapping": {"events": [overlapping] * 1000}}, "it takes too much time or memory to work out")
