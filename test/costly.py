@@ -2,6 +2,7 @@
 # A calendar that costs too much to read is unreadable, and doesn't spoil anybody else's.
 import threading
 import time
+from itertools import pairwise
 
 from servers import calendars, demo, meet
 
@@ -13,7 +14,7 @@ OFFICE = {"zone": "UTC", "shifts": [{"days": ["mon"], "start": "09:00", "end": "
 # busy at 09:00.
 old = {"start": "2020-01-01", "end": "2020-01-02"}
 calendars[ANN] = OFFICE | {"events": [old] * 20 * demo.PAGE_SIZE + [{"start": "2040-03-05T09:00", "end": "2040-03-05T10:00"}]}
-is_ann_paging = threading.Event()
+is_ann_paging, ann_pages = threading.Event(), []
 usual_answer = demo.answer
 
 
@@ -22,6 +23,7 @@ def answer(calendar, part, query):
         is_ann_paging.wait(5)
     elif part == "events":
         is_ann_paging.set()
+        ann_pages.append(time.monotonic())
         time.sleep(0.1)
     return usual_answer(calendar, part, query)
 
@@ -33,6 +35,7 @@ def check(costly, problem):
     guests = [f"{name}@birch.example" for name in costly]
     calendars.update(zip(guests, (OFFICE | parts for parts in costly.values())))
     is_ann_paging.clear()
+    ann_pages.clear()
     run = meet(f"-r {ANN} -o {' -o '.join(guests)} {MONDAY}")
     assert (run.returncode, run.stdout.splitlines()) == (0, [
         "1. Mon 2040-03-05 10:00 to 11:00 +00:00",
@@ -43,7 +46,18 @@ def check(costly, problem):
         *(f"   {guest} (optional): {problem}" for guest in guests),
     ]), run
 
+    # Her calls went on all the while, so none of her time limits was spent on the others.
+    assert max(later - earlier for earlier, later in pairwise(ann_pages)) < 5, ann_pages
 
-# Each of these events has 744,000 occurrences that touch the range.
-overlapping = {"start": "0001-01-01", "end": "2040-01-01", "repeat": "FREQ=DAILY"}
-check({"overlapping": {"events": [overlapping] * 1000}}, "it takes too much time or memory to work out")
+
+def since_year_one(end, repeat, count):
+    return {"events": [{"start": "0001-01-01", "end": end, "repeat": repeat}] * count}
+
+
+# A rule can be costly by the occurrences that touch the range, by those that have to be counted
+# before it, or by the days that are searched in vain. Each of these would take several minutes.
+check({
+    "overlapping": since_year_one("2040-01-01", "FREQ=DAILY", 1000),
+    "counted": since_year_one("0001-01-02", "FREQ=DAILY;COUNT=999999", 20_000),
+    "barren": since_year_one("0001-01-02", "FREQ=YEARLY;BYMONTH=2;BYMONTHDAY=30;COUNT=1", 100_000),
+}, "it takes too much time or memory to work out")
