@@ -30,4 +30,5 @@
 - An event's first start is always an occurrence, even if its rule wouldn't pick it. It then doesn't add to `COUNT`.
 - A move blocks its new time even if the same occurrence is also canceled, or the series has no such occurrence.
 - Each try of a call gets 10 seconds and 16 MB, and all the pages of one guest's events get two minutes.
+- Working out one guest's schedule gets 10 seconds of processor time and 1 GB. Past that, none of their calendar counts, and the runtime says on standard error where it stopped.
 - `--duration` and `--step` are whole minutes, `--step` is at most a day, and the range has to end before the year 9999.

@@ -1,11 +1,18 @@
 // The two companies, and which one to ask about a guest.
 import error
 import settings
+import tasks
 import web
 import ./address { Address }
+import ./calendar { Calendar }
 import ./calendar_server { Server }
 import ./schedule { Schedule }
 import ./timeline { Span }
+
+// These are for one guest. Ten years of a busy calendar take a few hundredths of a second.
+const work_limits = tasks.Limits { cpu: :total(10s), memory: 1 << 30 }
+
+type TooCostly {}
 
 type Company { domains: List<Text>, server: Server }
 pub type Companies { home: Company, partner: Company }
@@ -48,8 +55,13 @@ pub fn Companies.schedule(self, guest: Address, range: Span) -> Schedule {
     any Server.calendar(_, _, _) returned sent { sent.problems.is_empty() }
   }
 
-  // The schedule is made from just what the server sent.
-  claim every Server.calendar(_, _, _) returned sent { identical(result, sent.schedule(range)) }
+  // The schedule is made from just what the server sent, or else it's unreadable.
+  claim if work_out failed {
+    not result.is_complete()
+  } else {
+    every Server.calendar(_, _, _) returned sent { identical(result, sent.schedule(range)) }
+  }
+
   claim if @home.domains.has(guest.domain) or @partner.domains.has(guest.domain) {
     Server.calendar called
   }
@@ -68,5 +80,19 @@ pub fn Companies.schedule(self, guest: Address, range: Span) -> Schedule {
     return Schedule.unreadable(e.reason)
   }
 
-  found.schedule(range)
+  work_out(found, range) catch TooCostly(_) {
+    Schedule.unreadable("it takes too much time or memory to work out")
+  }
+}
+
+// A few bytes of a rule can stand for millions of dates. So the work is limited, and takes turns
+// with the other guests' calls, whose time limits would otherwise run out meanwhile.
+fn work_out(sent: Calendar, range: Span) -> Schedule {
+  claim if succeeds { identical(result, sent.schedule(range)) }
+  claim if succeeds and result.is_complete() { sent.problems.is_empty() }
+
+  tasks.isolated_yielding(work_limits, forever, () => sent.schedule(range)) catch stop {
+    if stop.reason is :cpu | :memory { fail TooCostly {} }
+    panic("working out a schedule was stopped: {stop}")
+  }
 }
