@@ -25,6 +25,8 @@ def answer(calendar, part, query):
         is_ann_paging.set()
         ann_pages.append(time.monotonic())
         time.sleep(0.1)
+    if part == "events" and "pages" in calendar:
+        return calendar["pages"](int(query.get("page", 0)))
     return usual_answer(calendar, part, query)
 
 
@@ -61,3 +63,13 @@ check({
     "counted": since_year_one("0001-01-02", "FREQ=DAILY;COUNT=999999", 20_000),
     "barren": since_year_one("0001-01-02", "FREQ=YEARLY;BYMONTH=2;BYMONTHDAY=30;COUNT=1", 100_000),
 }, "it takes too much time or memory to work out")
+
+# These pages would go on for good. The server gives up after 400 MB, to spare the machine.
+fat = [old | {"notes": "x" * 2**20}] * 4
+
+
+def endless(page):
+    return {"version": "1", "events": fat, "next_page": str(page + 1)} if page < 100 else {}
+
+
+check({"endless": {"pages": endless}}, "events: there are more than 128 MB of them")
