@@ -8,8 +8,13 @@ import ./events
 import ./shifts { Shift }
 import ./timeline { Span }
 
-// This ends a list of pages that never would.
+// These end a list of pages that never would, whether they come slowly or fast.
 const time_for_events: Duration = 2m
+const megabytes_for_events = 128
+const bytes_for_events = megabytes_for_events << 20
+
+// About what it takes to keep an event, besides its text.
+const bytes_per_event = 100
 
 pub type Server { api: web.Client }
 
@@ -23,6 +28,11 @@ Hours is Json
 // The events are left as JSON, so that a bad one doesn't spoil its page.
 data Page { version: Text, events: List<RawJson>, next_page: Text? }
 Page is Json
+
+// The memory that's kept for a page until the guest's last one has been read.
+fn Page.bytes(self) -> Int {
+  @events.sum(sent => sent.text().size + bytes_per_event) + (@next_page?.size else 0)
+}
 
 pub data Unreadable { reason: Text }
 
@@ -42,6 +52,10 @@ spec fn is_from_a_page(kept: RawJson) -> Bool {
 
 spec fn pages_leading_to(token: Text) -> Int {
   Server.get<Page>.calls.count(call => call.result is some(page) and page.next_page == token)
+}
+
+spec fn bytes_of_pages() -> Int {
+  Server.get<Page>.calls.sum(call => if call.result is some(page) { page.bytes() } else { 0 })
 }
 
 // Returns as much of the calendar as can be had. It fails without the clock offsets, since no other
@@ -109,6 +123,9 @@ fn Server.hours(self, address: Str) -> List<Shift> {
 fn Server.read_events(self, address: Str, edit found: List<RawJson>) {
   proved require found.is_empty()
   claim are_pages_in(found) and every sent in found { is_from_a_page(sent) }
+
+  // **A server can't fill the memory.** No page is asked for once those so far are over the limit.
+  claim before Server.get<Page>(_, _) { bytes_of_pages() <= bytes_for_events }
 
   // It succeeds only if it came to the last page, with no call failing and no change of version.
   claim if succeeds {
