@@ -29,6 +29,6 @@
 - Clock offsets are asked for from ten days before the range. If a long occurrence began more than nine days before it, an `UNTIL` in UTC cuts that occurrence off only if it would at any offset, so a doubtful one blocks. If it began in a skipped hour before the offsets do, it ends at its stated time.
 - An event's first start is always an occurrence, even if its rule wouldn't pick it. It then doesn't add to `COUNT`.
 - A move blocks its new time even if the same occurrence is also canceled, or the series has no such occurrence.
-- Each try of a call gets 10 seconds and 16 MB, and all the pages of one guest's events get two minutes.
+- Each try of a call gets 10 seconds and 16 MB, and all the pages of one guest's events get two minutes. No more pages are asked for once those so far come to over 128 MB, counting an extra 100 bytes for each event.
 - Working out one guest's schedule gets 10 seconds of processor time and 1 GB. Past that, none of their calendar counts, and the runtime says on standard error where it stopped.
 - `--duration` and `--step` are whole minutes, `--step` is at most a day, and the range has to end before the year 9999.

@@ -51,6 +51,7 @@ The proofs lead from the events and shifts that a server sent, once they're deco
 - **Working hours.** Within the range, a guest works exactly during their shifts, on their home clock.
 - **The best times.** They lie in the days that were asked for, start on a step, don't overlap and come best first. Any such start that suits, up to the year 9997, is left out only if it overlaps a time that's at least as good, or the list is full of such times.
 - **Unreadable calendars.** A guest counts as able to attend only if their clock offsets and working hours were read, their pages were read to the last with no failure or change of version, and every event was understood. If any required guest's calendar falls short of that, the run's outcome is "unconfirmed". A calendar that meets it isn't refused, unless an event lasts until about the year 9999 or it's too costly to work out. Noticing that a reply is bad, or that a calendar is too costly, is only tested.
+- **Endless pages.** No more of a guest's pages are asked for once those so far are over 128 MB, and their calendar is then unreadable. Measuring a page is only tested.
 - **Who is asked.** A calendar is only asked for from the company that has the guest's domain, and nothing else uses HTTP. Pairing each company's domains with its URL and token is only tested.
 
 ## What's only tested

@@ -135,10 +135,12 @@ fn Server.read_events(self, address: Str, edit found: List<RawJson>) {
       and every Server.get<Page>(_, _) returned page { page.version == final.version }
   }
 
-  // **Good pages aren't refused.** If every call returned, they differ in version or go around.
+  // **Good pages aren't refused.** If every call returned, they differ in version, go around or are
+  // too large.
   claim if fails and Server.get never failed {
     last Server.get<Page>(_, _) returned final
       and ((final.next_page is some(token) and pages_leading_to(token) > 1)
+        or (final.next_page is not none and bytes_of_pages() > bytes_for_events)
         or any Server.get<Page>(_, _) returned page { page.version != final.version })
   }
 
@@ -146,11 +148,12 @@ fn Server.read_events(self, address: Str, edit found: List<RawJson>) {
   found.extend(first.events)
 
   version = first.version
-  var next = first.next_page, seen = Set<Text>()
+  var next = first.next_page, seen = Set<Text>(), bytes = first.bytes()
   while next is some(token) {
     // `found` has just the events of the pages so far.
     invariant are_pages_in(found) and every sent in found { is_from_a_page(sent) }
     invariant last Server.get<Page>(_, _) returned latest and latest.next_page == next
+    invariant bytes == bytes_of_pages()
 
     // Some page led to each name in `seen`, and another one led to `next`.
     invariant every name: Text {
@@ -162,10 +165,15 @@ fn Server.read_events(self, address: Str, edit found: List<RawJson>) {
       fail Unreadable { reason: "the pages go around in a circle" }
     }
 
+    if bytes > bytes_for_events {
+      fail Unreadable { reason: "there are more than {megabytes_for_events} MB of them" }
+    }
+
     seen.add(token)
 
     page = @get<Page>("/calendars/{address}/events?page={token}")
     found.extend(page.events)
+    bytes += page.bytes()
     if page.version != version { fail Unreadable { reason: "they changed between pages" } }
     next = page.next_page
   }

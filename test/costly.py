@@ -73,3 +73,9 @@ def endless(page):
 
 
 check({"endless": {"pages": endless}}, "events: there are more than 128 MB of them")
+
+# A calendar that's just within the limit is read to its last page.
+events = [old | {"notes": "x" * 1000}] * 116_000 + [{"start": "2040-03-05T09:00", "end": "2040-03-05T11:00"}]
+calendars["large@birch.example"] = OFFICE | {"events": events}
+run = meet(f"-r large@birch.example {MONDAY}")
+assert (run.returncode, run.stdout) == (0, "1. Mon 2040-03-05 11:00 to 12:00 +00:00\n   can attend: large@birch.example\n"), run
