@@ -29,6 +29,8 @@ test "one unreadable event makes free time unknown, and the other events still b
   (bad, problem) = each(
     (at_ten + `, "zone": "Oslo"`, "the server gave no offsets for Oslo"),
     (at_ten + `, "repeat": "FREQ=HOURLY"`, "can't follow FREQ=HOURLY in its repeat rule"),
+    (at_ten + `, "repeat": "FREQ=DAILY;"`, "can't follow an empty part in its repeat rule"),
+    (at_ten + `, "repeat": ""`, "can't follow an empty part in its repeat rule"),
     (at_ten + `, "busy": "maybe"`, `"busy": must be true or false`),
   )
   schedule = schedule_of([bad, at_ten])
