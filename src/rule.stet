@@ -40,7 +40,9 @@ pub data Rule {
   week_start: Weekday = :mon,
 }
 
-pub type BadRule { pub part: Text }
+// `part` is shown to the user, to say what to mend.
+pub type BadRule { pub readonly part: Text }
+  claim not @part.is_empty()
 
 pub fn parse(text: Str) -> Rule {
   var parts = Map<Text, Text>()
