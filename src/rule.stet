@@ -47,6 +47,7 @@ pub type BadRule { pub readonly part: Text }
 pub fn parse(text: Str) -> Rule {
   var parts = Map<Text, Text>()
   for part in text.upper_ascii().split(';') {
+    if part.is_empty() { fail BadRule { part: "an empty part" } }
     (name, some(value)) = part.cut('=') else fail BadRule { part }
     if parts.has(name) { fail BadRule { part } }
     parts[name] = value
