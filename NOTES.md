@@ -6,6 +6,10 @@
 - **What are "best" and "distinct"?** The best time is the one that the most guests can attend, and then the earliest. Times are distinct if they don't overlap.
 - **Whose travel is it?** Each event says how long its guest travels before and after it. No travel is added for the new meeting, since its place isn't known.
 - **Should a long occurrence block if it's unclear whether `UNTIL` includes it?** It does, as the safer choice, though that can hide times that are really free. Asking the server again for older offsets would settle it.
+- **Is an event with one bad field a "known commitment"?** Unless only its rule is at fault, it isn't. So a weekly meeting with one misspelled exception, even a year away, blocks nothing, and its time may be offered as unconfirmed. Blocking whatever can be read of it would avoid that, but could hide a time that the bad field frees.
+- **Does an all-day event that ends on the date it starts block that day?** It blocks nothing, and gives no warning, since API.md has it end on the next date. If a server may count the last date in, such an event should be refused or block the day.
+- **Should a shift that starts or ends in a skipped hour lose an hour?** It does, as the safer choice. One that ends at 02:00 on the night when Paris goes forward is taken to end at 01:00. Ending it at the change would offer that hour.
+- **How large may a calendar or a range be?** The spec doesn't say. A calendar gets the time and memory given below, and past them it's unreadable. A range isn't limited, and one of thousands of years takes gigabytes.
 - **What are "clock offsets"?** They're taken to be a time zone's offsets from UTC, and not the error in a server's own clock.
 
 ## Rules that always hold

@@ -48,14 +48,14 @@ The proofs lead from the events and shifts that a server sent, once they're deco
   - An event that can't be decoded, or whose zone has no offsets, blocks nothing. One whose rule can't be read blocks its first occurrence and its moves. One that lasts until about the year 9999 may lose occurrences. A calendar that's too costly to work out (NOTES.md has the limits) blocks nothing at all. Whenever one of these happens, the calendar counts as unreadable.
 - **Repeating events.** No occurrence that touches the range is missed, however long it is, however far its guest travels and whatever its zone, and none is made up. That covers `INTERVAL`, `COUNT`, `UNTIL` and `BYSETPOS`, with the rule in NOTES.md for a doubtful `UNTIL`. Which days a rule's other parts name, and where its weeks, months and years begin, is only tested.
 - **Local times.** An occurrence runs from the first time that its clock shows its start to the last time that it shows its end, in the years 1 to 9998. Building that clock from the server's offsets, and reading a time that the clocks skip, are only tested.
-- **Working hours.** Within the range, a guest works exactly during their shifts, on their home clock.
-- **The best times.** They lie in the days that were asked for, start on a step, don't overlap and come best first. Any such start that suits, up to the year 9997, is left out only if it overlaps a time that's at least as good, or the list is full of such times.
-- **Unreadable calendars.** A guest counts as able to attend only if their clock offsets and working hours were read, their pages were read to the last with no failure or change of version, and every event was understood. If any required guest's calendar falls short of that, the run's outcome is "unconfirmed". A calendar that meets it isn't refused, unless an event lasts until about the year 9999 or it's too costly to work out. Noticing that a reply is bad, or that a calendar is too costly, is only tested.
+- **Working hours.** Within the range, a guest works exactly during their shifts, on their home clock. Where the clocks skip or repeat a shift's start or end, it takes the reading that makes it shorter.
+- **The best times.** They lie in what's left of the days that were asked for once the calendars have been read, start on a step, don't overlap and come best first. Any such start that suits, up to the year 9997, is left out only if it overlaps a time that's at least as good, or the list is full of such times.
+- **Unreadable calendars.** A guest counts as able to attend only if their clock offsets and working hours were read, their pages were read to the last with no failure or change of version, and every event was understood. If any required guest's calendar falls short of that, the run's outcome is "unconfirmed". A calendar that meets it isn't refused, unless an event lasts until about the year 9999, or it's too large or too costly to work out. Noticing that a reply is bad, or that a calendar is too costly, is only tested.
 - **Endless pages.** No more of a guest's pages are asked for once those so far are over 128 MB, and their calendar is then unreadable. Measuring a page is only tested.
 - **Who is asked.** A calendar is only asked for from the company that has the guest's domain, and nothing else uses HTTP. Pairing each company's domains with its URL and token is only tested.
 
 ## What's only tested
-- Besides what's named above: reading the options, the time now, the JSON and the text of a rule; the paths that are called, and asking for enough clock offsets; and the printing and the exit codes' numbers.
+- Besides what's named above: reading the options, the time at the start of the run, the JSON and the text of a rule; the paths that are called, and asking for enough clock offsets; and the printing and the exit codes' numbers.
 - The built program's whole output is compared with a plain model in Python, on 300 random cases. They have any of nine zones and several steps, all-day, long, distant and non-busy events, and calendars that can only partly be read. Where dateutil is installed, it checks the model's repeat rules too.
 - Servers that are down, stall, refuse, redirect, send nonsense or too much, or fail partway, and the limits on retries and waiting.
 - Calendars that would take minutes to work out, which mustn't hold up anyone else's calls.
