@@ -124,7 +124,7 @@ fn Server.read_events(self, address: Str, edit found: List<RawJson>) {
   proved require found.is_empty()
   claim are_pages_in(found) and every sent in found { is_from_a_page(sent) }
 
-  // **A server can't fill the memory.** No page is asked for once those so far are over the limit.
+  // **Endless pages end.** No page is asked for once those so far are over the limit.
   claim before Server.get<Page>(_, _) { bytes_of_pages() <= bytes_for_events }
 
   // It succeeds only if it came to the last page, with no call failing and no change of version.
